@@ -1,0 +1,26 @@
+# Notes
+
+## Open questions about the spec
+1. **Where does the day before's wrap come from?** Only the merged sheets are checked, so a
+   person's first call on them has no turnaround, and the report says so. To check overnight rest,
+   a schedule has to hold the day just shot as well as the day to come. The report lists every day
+   that's on the sheets.
+2. **Is a move between units within one working day a turnaround?** The spec counts every "next
+   call on any unit", so it is, and it's flagged if it's under the minimum rest. So is a short
+   night between two calls on the same unit.
+3. **What is "the sheet builder"?** The spec doesn't describe one. The program has a plain builder
+   of its own, and the office can name another that prints the same CSV.
+4. **Which checks "involve a stale sheet"?** Those where the call, or any of that person's earlier
+   calls, is on one. An earlier wrap counts even if it isn't the latest, since its stale time is
+   what ruled it out.
+
+## Rules that must always hold
+1. A turnaround is flagged exactly when the time from the person's latest wrap on any unit, less
+   the travel to the next call's location, is below the minimum rest.
+2. Nobody is called back too soon after any of their wraps, or booked in two places at once,
+   without the report flagging them.
+3. Every crew call on every sheet appears once in the report, under its own unit.
+4. A unit whose builder crashed or timed out is never shown as freshly built. Nothing that its
+   builder printed is merged or kept, and it keeps its previous sheet.
+5. A check that involves a stale sheet is still made, and is marked as resting on stale times.
+6. The report is written only after every unit's rebuild has exited.
