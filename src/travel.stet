@@ -1,0 +1,40 @@
+// How long it takes to get from one location to another.
+import ./names { Name }
+
+pub type Minutes = u32
+
+// The keys are those of the two locations' names.
+pub type Travel { routes: Map<(Text, Text), Minutes> }
+
+pub fn Travel.new() -> Travel { Travel { routes: Map() } }
+
+// Returns false, and changes nothing, if the time in this direction is already settled.
+pub fn Travel.add(edit self, from: Name, to: Name, minutes: Minutes) -> Bool {
+  if from.key == to.key or @routes.has((from.key, to.key)) { return false }
+  @routes[(from.key, to.key)] = minutes
+  true
+}
+
+// A route serves both directions, unless the way back has a time of its own. Returns none if
+// neither is known, since a guess of 0 could pass a turnaround that's short.
+pub fn Travel.minutes(self, from: Name, to: Name) -> Minutes? {
+  if from.key == to.key { return 0 }
+  @routes.get((from.key, to.key)) else @routes.get((to.key, from.key))
+}
+
+fn place(text: Str) -> Name { Name.parse(text) else panic("a blank name") }
+
+test "a route serves both directions until the way back is given" {
+  var travel = Travel.new()
+  expect travel.minutes(place("Studio"), place("studio")) == 0
+  expect travel.minutes(place("Studio"), place("Quarry")) is none
+
+  expect travel.add(place("Studio"), place("Quarry"), 45)
+  expect travel.minutes(place("Quarry"), place("Studio")) == 45
+
+  expect travel.add(place("Quarry"), place("Studio"), 60)
+  expect not travel.add(place("QUARRY"), place("Studio"), 5)
+  expect not travel.add(place("Studio"), place("Studio"), 5)
+  expect travel.minutes(place("Studio"), place("Quarry")) == 45
+  expect travel.minutes(place("Quarry"), place("Studio")) == 60
+}
