@@ -1,0 +1,49 @@
+// Reads the CSV of a sheet or a schedule, and says which line is at fault.
+import csv
+import zone
+import ./clock_times
+import ./names { Name }
+
+// Why a sheet, or the schedule that it's built from, can't be used.
+pub data Unreadable { reason: Text }
+
+// The current row of a CSV file with named columns.
+pub data Row { reader: read csv.Reader }
+
+pub fn Row.refuse(self, problem: Str) -> Unreadable {
+  Unreadable { reason: "line {@reader.line}: {problem}" }
+}
+
+// A column that the file doesn't have is blank.
+pub fn Row.cell(self, column: Str) -> Str { (@reader.get(column) else "").trim() }
+
+pub fn Row.name(self, column: Str) -> Name {
+  Name.parse(@cell(column)) else fail @refuse("{column} is blank")
+}
+
+pub fn Row.local_time(self, column: Str) -> zone.LocalTime {
+  clock_times.parse(@cell(column)) else fail @refuse("{column} isn't like 2027-01-08 06:30")
+}
+
+// Converts each row, after checking that the header has the required columns.
+pub fn read_rows<T: Owned>(
+  text: Str,
+  required: [Str],
+  convert: fn(Row) -> T fails Unreadable,
+) -> List<T> {
+  var reader = csv.named_reader(text, ',') catch e { fail Unreadable { reason: "{e}" } }
+  reader.rename_columns(name => name.trim().lower_ascii()) catch e {
+    fail Unreadable { reason: "{e}" }
+  }
+
+  for column in required {
+    if not reader.names.has(column) { fail Unreadable { reason: "there's no {column} column" } }
+  }
+
+  var converted = List<T>()
+  while (reader.next() catch e { fail Unreadable { reason: "{e}" } }) {
+    converted.push(convert(Row { reader }))
+  }
+
+  converted
+}
