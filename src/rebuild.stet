@@ -1,0 +1,122 @@
+// Runs every unit's sheet builder at once, each as a child process with its own time limit.
+import children { Children }
+import exec
+import system
+import zone { Zone }
+import ./production { Production }
+import ./sheets { Sheet }
+
+// How much of the end of a builder's standard error is kept for the log.
+const kept_error_bytes = 1000
+
+pub type Failure =
+  | exited(Int)
+  | killed(Int)
+  | timed_out
+  | too_large
+  | left_processes
+  | not_run(Text)
+  | bad_sheet(Text)
+
+pub fn Failure.reason(self) -> Text {
+  match self {
+    :exited(code) => "the builder exited with code {code}"
+    :killed(signal) => "the builder was killed by signal {signal}"
+    :timed_out => "the builder timed out"
+    :too_large => "the builder printed more than max_sheet_bytes"
+    :left_processes => "the builder exited while a process that it started was still running"
+    :not_run(why) => "the builder couldn't be run: {why}"
+    :bad_sheet(why) => "the builder didn't print a valid sheet: {why}"
+  }
+}
+
+// A failure has no place for the builder's output, so no part of that can be merged.
+pub type Outcome = built(Sheet) | failed(Failure)
+
+// `errors` is the end of what the builder wrote to standard error.
+pub data Rebuild { outcome: Outcome, errors: Text }
+
+// What one builder has written so far, and how it ended.
+data Run {
+  output: List<u8> = [],
+  errors: List<u8> = [],
+  is_too_large: Bool = false,
+  ending: exec.RunResult? = none,
+}
+
+fn Run.failure(self) -> Failure? {
+  ending = @ending else panic("every child's last event is its exit")
+
+  // It may have exited with 0 before it could be stopped.
+  if @is_too_large { return :too_large }
+
+  match ending.status {
+    :exited(0) => if ending.complete { none } else { :left_processes }
+    :exited(code) => :exited(code)
+    :killed(signal) => :killed(signal)
+    :timed_out => :timed_out
+    :too_large => :too_large
+    :not_runnable => :not_run("it isn't a program")
+    :needs_terminal => :not_run("it needs a terminal")
+    :canceled => :not_run("it was canceled")
+    :failed(cause) => :not_run("{cause}")
+  }
+}
+
+fn Run.outcome(self, built_at: Moment, time_zone: Zone) -> Outcome {
+  if @failure() is some(failure) { return :failed(failure) }
+  text = @output.utf8() else return :failed(:bad_sheet("it isn't UTF-8"))
+  sheet = Sheet.parse(text, built_at, time_zone) catch e { return :failed(:bad_sheet(e.reason)) }
+  :built(sheet)
+}
+
+fn start_builder(builder: Setting?, schedule: Path) -> exec.StartResult {
+  // In a tree, whatever the builder starts ends with it.
+  options = exec.Start { output: :pipe, error: :pipe, group: :tree(0s) }
+  if builder is some(program) {
+    exec.start("{program} {exec.any_argument(schedule)}", options)
+  } else {
+    exec.start("/proc/self/exe build {exec.any_argument(schedule)}", options)
+  }
+}
+
+fn run_builders(production: Production, builder: Setting?) -> List<Run> {
+  var running = Children<Int>.new(max_queued_bytes: 0)
+  for at, unit in production.units {
+    _ = running.add(at, start_builder(builder, unit.schedule), timeout: unit.timeout)
+  }
+
+  var runs = List.filled(production.units.size, Run {})
+  while not running.is_empty() {
+    running.wait()
+    while running.next() is some(event) {
+      match event {
+        :output(at, bytes) => if runs[at].output.size + bytes.size <= production.max_sheet_bytes {
+          runs[at].output.extend(bytes)
+        } else {
+          runs[at].is_too_large = true
+          running.stop(at)
+        }
+        :error(at, bytes) => {
+          runs[at].errors = copy (runs[at].errors + bytes).last_items(kept_error_bytes)
+        }
+        :exited(at, ending) => runs[at].ending = ending
+        :writable(_) => panic("nothing is sent to a builder")
+      }
+    }
+  }
+
+  runs
+}
+
+// Returns once every builder has exited, with a Rebuild for each unit, in the units' order. With no
+// `builder`, each child is this program's own build command.
+pub fn rebuild_all(production: Production, builder: Setting?) -> List<Rebuild> {
+  began = Clock.now()
+
+  // Nothing is parsed until all have exited, or one large sheet could use up another unit's time.
+  run_builders(production, builder).map(run => Rebuild {
+    outcome: run.outcome(began, production.time_zone),
+    errors: run.errors.utf8_lossy().trim(),
+  })
+}
