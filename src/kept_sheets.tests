@@ -1,0 +1,23 @@
+import system { FakeDisk }
+
+with Fs, Disk, FileInfo, FileControl = FakeDisk.new()
+
+fn unit(name: Str) -> Name { Name.parse(name) else panic("a blank name") }
+
+test "a kept sheet comes back as it was built, for its own unit only" {
+  utc = Zone.new_utc()
+  text = "crew,location,call,wrap\nAnn,Studio,2027-01-08 07:00,2027-01-08 19:00\n"
+  sheet = Sheet.parse(text, Moment.epoch() + 5h, utc)
+  io.make_folders("sheets")
+  keep(unit("Second Unit"), sheet, "sheets")
+
+  expect previous(unit("second unit"), "sheets", utc) is :found(found)
+    and (found.built_at, found.calls) == (sheet.built_at, sheet.calls)
+  expect previous(unit("Main"), "sheets", utc) is :never_built
+}
+
+test "a damaged sheet isn't taken for a missing or an empty one" {
+  io.make_folders("sheets")
+  io.save("sheets/main.json", each("", `{"built_at": "2027-01-07T21:00:00Z", "csv": ""}`))
+  expect previous(unit("Main"), "sheets", Zone.new_utc()) is :unreadable(_)
+}
