@@ -1,0 +1,45 @@
+import zone { Zone }
+import ./travel { Travel }
+
+fn sheet(rows: Str) -> Sheet {
+  Sheet.parse("crew,location,call,wrap\n{rows}", Moment.epoch(), Zone.new_utc())
+}
+
+const evening = "Ann,Studio,2027-01-07 12:00,2027-01-07 22:00"
+const dawn = "ann,Studio,2027-01-08 06:00,2027-01-08 12:00"
+const noon = "ann,Studio,2027-01-08 12:00,2027-01-08 18:00"
+
+// The main unit is always fresh, and wraps Ann in the evening.
+fn merged_with(outcome: Outcome, previous: Previous) -> Merged {
+  main = UnitSheet { name: "Main", standing: :fresh(sheet(evening)) }
+  second = UnitSheet { name: "Second", standing: Standing.choose(outcome, previous) }
+  merge([main, second], RestRules { minimum_rest: 600, travel: Travel.new() })
+}
+
+fn Merged.checks(self) -> List<Text> {
+  @turnarounds.map(
+    it => "{it.last.unit} {it.next.unit} {it.verdict.name} {it.rests_on_stale_times}"
+  )
+}
+
+test "a fresh sheet replaces the previous one" {
+  merged = merged_with(:built(sheet(noon)), :found(sheet(dawn)))
+  expect merged.checks() == ["Main Second enough false"]
+  expect not merged.needs_attention()
+  expect merged_with(:built(sheet(dawn)), :never_built).needs_attention()
+}
+
+test "a stale sheet is still checked, and the check is marked whatever it finds" {
+  (rows, check) = each((dawn, "Main Second short true"), (noon, "Main Second enough true"))
+  merged = merged_with(:failed(:timed_out), :found(sheet(rows)))
+  expect merged.units[1].standing is :stale(_, :timed_out)
+  expect merged.checks() == [check]
+  expect merged.needs_attention()
+}
+
+test "a unit with nothing to fall back on stays in the merge, with no calls" {
+  merged =
+    merged_with(:failed(:killed(11)), each(Previous.never_built, Previous.unreadable("torn")))
+  expect merged.units[1].standing is :no_sheet(:killed(11), _)
+  expect merged.checks().is_empty() and merged.needs_attention()
+}
