@@ -1,0 +1,128 @@
+import ./sheets { Sheet }
+
+const settings = `
+  {"time_zone": "Europe/London", "minimum_rest_minutes": 660,
+   "units": [{"name": "Main", "schedule": "main.csv"}],
+   "travel": [{"from": "Studio", "to": "Quarry", "minutes": 45}]}
+  `
+
+fn film() -> Production { Production.parse(settings, "film") }
+fn tonight() -> Moment { Moment.from_seconds(1_799_355_600) }
+
+fn sheet(rows: Str, age: Duration = 0s) -> Sheet {
+  Sheet.parse("crew,location,call,wrap,wrap_location\n{rows}", tonight() - age, film().time_zone)
+}
+
+fn report_of(units: [UnitSheet]) -> Text {
+  render(merge.merge(units, film().rules), film(), tonight())
+}
+
+test "a night with a bit of everything" {
+  main = sheet("""
+    Ann,Studio,2027-01-07 08:00,2027-01-07 20:00,
+    Bo,Quarry,2027-01-07 08:00,2027-01-07 18:00,Studio
+    Cy,Studio,2027-01-07 08:00,2027-01-07 18:00,
+    Di,Studio,2027-01-07 08:00,2027-01-07 18:00,
+    Di,Studio,2027-01-08 08:00,2027-01-08 18:00,
+    """)
+  second = sheet(
+    """
+      Ann,Quarry,2027-01-08 07:00,2027-01-08 19:00,
+      Bo,Quarry,2027-01-08 07:00,2027-01-08 19:00,
+      Cy,Beach,2027-01-08 07:00,2027-01-08 19:00,
+      """,
+    age: 24h,
+  )
+  report = report_of([
+    UnitSheet { name: "Main", standing: :fresh(main) },
+    UnitSheet { name: "Second", standing: :stale(second, :timed_out) },
+    UnitSheet { name: "Splinter", standing: :no_sheet(:exited(1), "there's no earlier sheet") },
+    UnitSheet { name: "Aerial", standing: :fresh(sheet("")) },
+  ])
+  expect report == """
+    DAILY CALL REPORT, merged Thu 2027-01-07 21:00
+    2 of 4 units fresh; 4 turnarounds checked, 1 short, 1 undecided.
+    The minimum rest is 11h00, after travel.
+    A person's first call on these sheets has no wrap to be checked against.
+    CHASE BEFORE PRINTING: Second is stale.
+    CHASE BEFORE PRINTING: Splinter has no sheet, so no check counts its calls.
+
+    SHORT TURNAROUNDS
+    Crew  Last wrap                  Next call                    Travel  Rest   Notes
+    Ann   Thu 2027-01-07 20:00 Main  Fri 2027-01-08 07:00 Second  0h45    10h15  rests on stale times
+
+    UNDECIDED TURNAROUNDS
+    Crew  Last wrap                  Next call                    Travel  Rest           Notes
+    Cy    Thu 2027-01-07 18:00 Main  Fri 2027-01-08 07:00 Second  ?       at most 13h00  no travel time from Studio to Beach; rests on stale times
+
+    SHARED CREW WITH ENOUGH REST
+    Crew  Last wrap                  Next call                    Travel  Rest   Notes
+    Bo    Thu 2027-01-07 18:00 Main  Fri 2027-01-08 07:00 Second  0h45    12h15  rests on stale times
+
+    UNIT Main: fresh, built Thu 2027-01-07 21:00
+    Crew  Call                  Wrap                  Location
+    Ann   Thu 2027-01-07 08:00  Thu 2027-01-07 20:00  Studio
+    Bo    Thu 2027-01-07 08:00  Thu 2027-01-07 18:00  Quarry to Studio
+    Cy    Thu 2027-01-07 08:00  Thu 2027-01-07 18:00  Studio
+    Di    Thu 2027-01-07 08:00  Thu 2027-01-07 18:00  Studio
+    Di    Fri 2027-01-08 08:00  Fri 2027-01-08 18:00  Studio
+
+    UNIT Second: STALE, from Wed 2027-01-06 21:00: the builder timed out
+    Crew  Call                  Wrap                  Location
+    Ann   Fri 2027-01-08 07:00  Fri 2027-01-08 19:00  Quarry
+    Bo    Fri 2027-01-08 07:00  Fri 2027-01-08 19:00  Quarry
+    Cy    Fri 2027-01-08 07:00  Fri 2027-01-08 19:00  Beach
+
+    UNIT Splinter: NO SHEET: the builder exited with code 1, and there's no earlier sheet
+    Its calls aren't known.
+
+    UNIT Aerial: fresh, built Thu 2027-01-07 21:00
+    No calls.\n
+    """
+}
+
+fn main_report(rows: Str) -> Text {
+  report_of([UnitSheet { name: "Main", standing: :fresh(sheet(rows)) }])
+}
+
+test "the night on which the clocks go forward is an hour shorter" {
+  report = main_report("""
+    Ann,Studio,2027-03-27 08:00,2027-03-27 20:00,
+    Ann,Studio,2027-03-28 07:30,2027-03-28 19:00,
+    """)
+  expect report.contains("1 short") and report.contains("07:30 Main  0h00    10h30\n")
+}
+
+test "calls that overlap have a negative rest" {
+  report = main_report("""
+    Ann,Studio,2027-01-08 08:00,2027-01-08 12:30,
+    Ann,Studio,2027-01-08 12:00,2027-01-08 19:00,
+    """)
+  expect report.contains("-0h30  calls overlap\n")
+}
+
+test "the first and last times that a sheet can hold are printed" {
+  report = main_report("Ann,Studio,0000-01-01 00:00,9999-12-31 23:59,")
+  expect report.contains("Sat 0000-01-01 00:00  Fri 9999-12-31 23:59")
+}
+
+type Person = ann | bo | cy
+
+test "each call is printed once under its own unit, even if it's repeated" (
+  sheets_of: List<(List<Person>, Bool)>,
+) {
+  var units = List<UnitSheet>()
+  for at, (crew, is_stale) in sheets_of {
+    built = sheet(crew.map(who => "{who.name},Set,2027-01-08 07:00,2027-01-08 19:00,\n").join(""))
+    standing: merge.Standing = if is_stale { :stale(built, :timed_out) } else { :fresh(built) }
+    units.push(UnitSheet { name: "{at}", standing })
+  }
+
+  sections = report_of(units).split_text("\nUNIT ").list()[1..]
+  expect sections.size == sheets_of.size
+  for at, (crew, is_stale) in sheets_of {
+    lines = sections[at].lines()
+    expect lines[0].starts_with("{at}: {if is_stale { "STALE" } else { "fresh" }}")
+    expect lines[2..].map(line => line.cut(' ').0) == crew.map(who => who.name)
+  }
+}
