@@ -3,19 +3,46 @@ import cli
 import io
 import system
 import ./builder
+import ./nightly
+import ./production { Production }
+import ./report
 
 // Rebuilds each unit's call sheet, merges the sheets, and flags short turnarounds.
 data Options { command: Command }
 
 type Command =
-  | build(schedule: cli.File)  // print the call sheet for one unit's schedule
+  | merge(folder: cli.File, MergeOptions)  // rebuild every sheet, and write FOLDER/out/report.txt
+  | build(schedule: cli.File)              // print the call sheet for one unit's schedule
+
+data MergeOptions {
+  builder: cli.Setting?,  // run PROGRAM SCHEDULE in place of the built-in sheet builder
+}
 
 Options is cli.Cli { command as "COMMAND" }
+MergeOptions is cli.Cli { builder as "--builder PROGRAM" }
 
+const needs_attention: u8 = 1
 const could_not_run: u8 = 2
+const sheet_not_kept: u8 = 3
 
 fn give_up(message: Str) -> u8 {
   io.report(could_not_run, "callmerge: {system.unquoted_line(message)}")
+}
+
+fn merge(folder: Path, builder_program: Setting?) -> u8 {
+  settings_file: Path = "{folder}/production.json"
+  settings = io.read_text(settings_file) catch e { return give_up("{e}") }
+  film = Production.parse(settings, folder) catch e {
+    return give_up("{settings_file}: {e.reason}")
+  }
+
+  night = nightly.run(film, builder_program, "{folder}/out") catch e {
+    return give_up("tonight's report wasn't saved: {e}")
+  }
+
+  Console.print(report.summary(night.merged))
+  if not night.kept_every_sheet { return sheet_not_kept }
+  if night.merged.needs_attention() { needs_attention } else { 0 }
 }
 
 fn build(schedule: Path) -> u8 {
@@ -28,6 +55,7 @@ fn build(schedule: Path) -> u8 {
 fn main() -> u8 {
   options = cli.read<Options>("callmerge") catch e { return cli.report(e) }
   match options.command {
+    :merge(folder, given) => merge(folder.path(), given.builder?.setting())
     :build(schedule) => build(schedule.path())
   }
 }

@@ -1,14 +1,111 @@
 // These tests run the real main on a simulated machine.
-import server/scenarios { CommandResult, run_command, write_file }
+import exec { Script }
+import server/scenarios { CommandResult, read_file, run_command, write_file }
 
-test "build prints a schedule's sheet, or says what's wrong with it" with scenarios {
+with scenarios
+
+const settings = `
+  {"time_zone": "UTC", "minimum_rest_minutes": 660,
+   "units": [{"name": "Main", "schedule": "main.csv"},
+             {"name": "Second", "schedule": "second.csv", "timeout_seconds": 10}],
+   "travel": [{"from": "Studio", "to": "Quarry", "minutes": 45}]}
+  `
+
+const header = "crew,location,call,wrap\n"
+const main_sheet = "{header}Ann,Studio,2027-01-07 08:00,2027-01-07 20:00\n"
+const late_call = "{header}Ann,Quarry,2027-01-08 07:45,2027-01-08 19:00\n"
+const early_call = "{header}Ann,Quarry,2027-01-08 07:44,2027-01-08 19:00\n"
+const merge_command = "merge film --builder builder"
+
+fn with_film(scene: fn()) {
+  scenarios.run(main, autostart: false, files: [("film/production.json", settings)], scene)
+}
+
+fn prints(sheet: Str) -> Script { Script { steps: [:stdout(sheet)] } }
+
+// Runs a night on which the main unit's builder works, and the second unit's follows the script.
+fn run_night(second: Script) -> CommandResult {
+  Exec.register_once("builder", prints(main_sheet), ["./film/main.csv"])
+  Exec.register_once("builder", second, ["./film/second.csv"])
+  run_command(merge_command)
+}
+
+fn saved_report() -> Text {
+  read_file("film/out/report.txt") else panic("there's no report")
+}
+
+test "a night's sheets are merged, and a short turnaround sets the exit code" {
+  with_film(() => {
+    expect run_night(prints(late_call)) == CommandResult {
+      stdout: "2 of 2 units fresh; 1 turnaround checked, 0 short, 0 undecided\n",
+      stderr: """
+        info: sheet rebuilt unit="Main" calls=1
+        info: sheet rebuilt unit="Second" calls=1\n
+        """,
+    }
+
+    expect run_night(prints(early_call)).exit_code == 1
+    expect saved_report().contains("1 short") and saved_report().contains("0h45    10h59\n")
+  })
+}
+
+test "a unit that fails keeps its last good sheet, night after night" {
+  partial = "{header}Intruder,Quarry,2027-01-08 09:00,2027-01-08 19:00\n"
+  (failing, reason) = each(
+    (Script { steps: [:stdout(partial), :stderr("no scenes")], code: 1 }, "exited with code 1"),
+    (Script { steps: [:stdout(partial), :sleep(1h)] }, "timed out"),
+    (prints("{partial}Bo,Qua"), "didn't print a valid sheet"),
+  )
+  with_film(() => {
+    _ = run_night(prints(early_call))
+    kept = read_file("film/out/sheets/second.json")
+    for _ in 0..2 {
+      scenarios.move_clock(24h)
+      night = run_night(failing)
+      expect night.exit_code == 1 and night.stderr.contains(`sheet left stale unit="Second"`)
+      expect night.stderr.contains(reason)
+      expect saved_report().contains("UNIT Second: STALE") and saved_report().contains(reason)
+      expect saved_report().contains("10h59  rests on stale times")
+      expect not saved_report().contains("Intruder")
+      expect read_file("film/out/sheets/second.json") == kept
+    }
+
+    expect run_night(prints(late_call)).exit_code == 0
+    expect not saved_report().lower_ascii().contains("stale")
+  })
+}
+
+test "a unit that has never been built is reported without a sheet" {
+  with_film(() => {
+    night = run_night(Script { steps: [:stderr("no scenes\n")], code: 1 })
+    expect night.exit_code == 1
+      and night.stderr.contains(`no sheet unit="Second" stderr="no scenes"`)
+    expect saved_report().contains("UNIT Second: NO SHEET")
+    expect saved_report().contains("UNIT Main: fresh")
+  })
+}
+
+test "nothing is run with bad settings" {
+  with_film(() => {
+    write_file("film/production.json", settings.replace("UTC", "Mars"))
+    expect run_command(merge_command) == CommandResult {
+      exit_code: 2,
+      stderr: "callmerge: film/production.json: there's no time zone called Mars\n",
+    }
+
+    expect run_command("merge elsewhere").exit_code == 2
+    expect Exec.calls.is_empty()
+  })
+}
+
+test "build prints a schedule's sheet, or says what's wrong with it" {
   scenarios.run(main, autostart: false, () => {
-    header = "day,location,start,end,crew\n"
-    write_file("good.csv", "{header}1,Studio,2027-01-08 07:00,2027-01-08 19:00,Ann\n")
+    columns = "day,location,start,end,crew\n"
+    write_file("good.csv", "{columns}1,Studio,2027-01-08 07:00,2027-01-08 19:00,Ann\n")
     expect run_command("build good.csv").stdout.lines()[1]
       == "Ann,Studio,2027-01-08 07:00,2027-01-08 19:00,Studio"
 
-    write_file("bad.csv", "{header}1,,2027-01-08 07:00,2027-01-08 19:00,Ann\n")
+    write_file("bad.csv", "{columns}1,,2027-01-08 07:00,2027-01-08 19:00,Ann\n")
     expect run_command("build bad.csv")
       == CommandResult { exit_code: 2, stderr: "callmerge: bad.csv: line 2: location is blank\n" }
     expect run_command("build x")

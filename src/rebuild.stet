@@ -98,7 +98,9 @@ fn run_builders(production: Production, builder: Setting?) -> List<Run> {
           running.stop(at)
         }
         :error(at, bytes) => {
-          runs[at].errors = copy (runs[at].errors + bytes).last_items(kept_error_bytes)
+          edit errors = runs[at].errors
+          errors.extend(bytes)
+          errors.remove_range(0, max(errors.size - kept_error_bytes, 0))
         }
         :exited(at, ending) => runs[at].ending = ending
         :writable(_) => panic("nothing is sent to a builder")
