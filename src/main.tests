@@ -1,6 +1,6 @@
 // These tests run the real main on a simulated machine.
 import exec { Script }
-import server/scenarios { CommandResult, read_file, run_command, write_file }
+import server/scenarios { CommandResult, read_file, run_command, start_command, write_file }
 
 with scenarios
 
@@ -110,5 +110,37 @@ test "build prints a schedule's sheet, or says what's wrong with it" {
       == CommandResult { exit_code: 2, stderr: "callmerge: bad.csv: line 2: location is blank\n" }
     expect run_command("build x")
       == CommandResult { exit_code: 2, stderr: "callmerge: \"x\": no such file or folder\n" }
+  })
+}
+
+test "two runs at once take turns, so the slower can't bring back an older sheet" {
+  with_film(() => {
+    Exec.register("builder", prints(main_sheet), ["./film/main.csv"])
+    slow = Script { steps: [:stdout(late_call), :sleep(8s)] }
+    Exec.register_once("builder", slow, ["./film/second.csv"])
+    first = start_command(merge_command)
+    scenarios.wait(1s)
+
+    Exec.register_once("builder", prints(early_call), ["./film/second.csv"])
+    second = start_command(merge_command)
+    expect first.wait_for_exit(1m) == 0 and second.wait_for_exit(1m) == 1
+    expect saved_report().contains("07:44")
+    expect (read_file("film/out/sheets/second.json") else "").contains("07:44")
+  })
+}
+
+test "after a kill, a power cut or a disk fault, there's a whole report and a sheet to fall back on" {
+  with_film(() => {
+    expect run_night(prints(late_call)).exit_code == 0
+    Exec.register("builder", prints(main_sheet), ["./film/main.csv"])
+    Exec.register("builder", prints(early_call), ["./film/second.csv"])
+    night = simulate(() => run_command(merge_command))
+    expect saved_report().ends_with("Quarry\n")
+    if night.stdout.contains("2 of 2") { expect saved_report().contains("07:44") }
+
+    Exec.register("broken", Script { code: 1 })
+    expect run_command("merge film --builder broken").exit_code == 1
+    expect saved_report().count("STALE") == 2
+    expect saved_report().contains("07:44") or saved_report().contains("07:45")
   })
 }

@@ -1,0 +1,75 @@
+import exec { FakeExec, FakeStreams, Script, Scripts }
+import system { FakeDisk }
+
+with Exec, Scripts = FakeExec.new(),
+  Net = FakeStreams.new(),
+  Fs, Disk, FileInfo, FileControl = FakeDisk.new()
+
+const settings = `
+  {"time_zone": "UTC", "minimum_rest_minutes": 660, "units": [
+    {"name": "Main", "schedule": "main.csv"},
+    {"name": "Second", "schedule": "second.csv"},
+    {"name": "Splinter", "schedule": "splinter.csv"}]}
+  `
+
+const units = ["main", "second", "splinter"]
+
+table Ending | seconds: Int | code: Int | is_fresh: Bool {
+  quick      | 0            | 0         | true
+  slow       | 59           | 0         | true
+  crash      | 30           | 139       | false
+  hang       | 3600         | 0         | false
+}
+
+// Each builder prints a whole sheet at once, with one call for `crew`, and then meets its ending.
+fn run_night(endings: [Ending], crew: Str) -> Night {
+  sheet = "crew,location,call,wrap\n{crew},Studio,2027-01-08 07:00,2027-01-08 19:00\n"
+  for at, ending in endings {
+    script = Script { steps: [:stdout(sheet), :sleep(1s * ending.seconds)], code: ending.code }
+    Exec.register_once("builder", script, ["./film/{units[at]}.csv"])
+  }
+
+  run(Production.parse(settings, "film"), "builder", "out")
+}
+
+// std/children hears this once for each child, whereas it may wait for the same one twice.
+fn exits_so_far() -> Int { Exec.has_ended.calls.count(call => call.result == true) }
+
+test "nothing is written until every unit's builder has exited, however they end" {
+  _ = run_night([each(Ending.all), each(Ending.all), each(Ending.all)], "Ann")
+
+  // Every save begins with a draft, and ends by publishing it.
+  expect Disk.publish called and io.exists("out/report.txt")
+  expect before Disk.draft { exits_so_far() == units.size }
+  expect before Disk.publish { exits_so_far() == units.size }
+
+  // No builder waits for another.
+  expect before Exec.spawn { exits_so_far() == 0 }
+}
+
+test "only the units whose builders finished have tonight's calls" {
+  _ = run_night([:quick, :quick, :quick], "Old")
+  endings = [each(Ending.all), each(Ending.all), each(Ending.all)]
+  night = run_night(endings, "New")
+  for at, unit in night.merged.units {
+    crew = if endings[at].is_fresh { "New" } else { "Old" }
+    expect (unit.standing is :fresh(_)) == endings[at].is_fresh
+    expect unit.calls().map(call => call.crew.typed) == [crew]
+    expect io.read_text("out/sheets/{units[at]}.json").contains(crew)
+  }
+}
+
+test "a sheet that can't be kept is still reported" {
+  io.make_folders("out/sheets/second.json")
+  expect not run_night([:quick, :quick, :quick], "Ann").kept_every_sheet
+  expect io.read_text("out/report.txt").contains("3 of 3 units fresh")
+  expect io.exists("out/sheets/splinter.json")
+}
+
+test "a full disk fails the night, and leaves the old report whole" {
+  _ = run_night([:quick, :quick, :quick], "Old")
+  old_report = io.read_text("out/report.txt")
+  Fs.free_bytes = 0
+  expect run_night([:quick, :quick, :quick], "New") fails io.Error { reason: :full, .. }
+  expect io.read_text("out/report.txt") == old_report
+}
