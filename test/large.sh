@@ -1,0 +1,28 @@
+#!/bin/sh
+# Merges far more than a film needs: 10 units and 2,000 people, who change unit on each of 112 days.
+set -eu
+
+mkdir film
+awk 'BEGIN {
+  for (unit = 0; unit < 10; unit++) {
+    file = "film/" unit ".csv"
+    print "day,location,start,end,crew" > file
+    for (day = 0; day < 112; day++) {
+      date = sprintf("2027-%02d-%02d", 1 + int(day / 28), 1 + day % 28)
+      crew = ""
+      for (person = (unit + day) % 10; person < 2000; person += 10) crew = crew "Person " person ";"
+      end = day == 50 && unit == 0 ? "20:01" : "20:00"
+      print day ",Studio," date " 07:00," date " " end "," crew > file
+    }
+    units = units (unit ? "," : "") "{\"name\": \"" unit "\", \"schedule\": \"" unit ".csv\"}"
+  }
+  print "{\"time_zone\": \"UTC\", \"minimum_rest_minutes\": 660, \"units\": [" units "]}" \
+    > "film/production.json"
+}'
+
+code=0
+"$PROGRAM" merge film > out 2> err || code=$?
+cat out
+[ "$code" = 1 ]
+grep -qx '10 of 10 units fresh; 222,000 turnarounds checked, 200 short, 0 undecided' out
+[ "$(sed -n '/^UNIT/,$p' film/out/report.txt | grep -c '^Person')" = 224000 ]
