@@ -99,7 +99,7 @@ pub fn summary(merged: Merged) -> Text {
   unknown = merged.turnarounds.count(turnaround => turnaround.verdict == :unknown)
   units = merged.units.size.with_noun("unit", "units")
   checked = merged.turnarounds.size.with_noun("turnaround", "turnarounds")
-  "{fresh} of {units} fresh; {checked} checked, {short} short, {unknown} undecided"
+  "{fresh} of {units} fresh; {checked} checked, {short.with_commas()} short, {unknown.with_commas()} undecided"
 }
 
 fn heading(merged: Merged, production: Production, now: Moment) -> Text {

@@ -39,23 +39,37 @@ fn measure(last: Booking, next: Booking, rules: RestRules, is_stale: Bool) -> Tu
   Turnaround { last, next, travel, rest, verdict, rests_on_stale_times: is_stale }
 }
 
-// Returns the turnaround before `next`, given the same person's earlier bookings, or none if there
-// aren't any. If several of those share the latest wrap, the one that's worst for them counts.
-fn turnaround_before(next: Booking, earlier: [Booking], rules: RestRules) -> Turnaround? {
-  latest_wrap = try earlier.max_by(booking => booking.call.wrap)?.call.wrap
-  is_stale = next.is_stale or earlier.any(booking => booking.is_stale)
-  candidates = earlier
-    .filter(booking => booking.call.wrap == latest_wrap)
-    .map(last => measure(last, next, rules, is_stale))
+// All that a person's bookings so far mean for their next call. `latest` has those that share the
+// latest wrap, one for each location, and so it nearly always has just one.
+data History { latest: List<Booking> = [], has_stale: Bool = false }
+
+fn History.add(edit self, booking: Booking) {
+  wrap = booking.call.wrap
+  place = booking.call.wrap_location
+  if @latest.all(last => last.call.wrap < wrap) {
+    @latest = [booking]
+  } else if @latest.all(
+    last => last.call.wrap == wrap and last.call.wrap_location.key != place.key
+  ) {
+    @latest.push(booking)
+  }
+
+  if booking.is_stale { @has_stale = true }
+}
+
+// Returns none for a first call. Of several wraps at once, the one that's worst for the person
+// counts.
+fn History.turnaround_before(self, next: Booking, rules: RestRules) -> Turnaround? {
+  candidates = @latest.map(last => measure(last, next, rules, @has_stale or next.is_stale))
   candidates.max_by(candidate => (candidate.verdict.severity, 0s - candidate.rest))
 }
 
 // Returns a turnaround for each of one person's bookings but the first.
 fn check_person(bookings: [Booking], rules: RestRules) -> List<Turnaround> {
-  in_order = bookings.sorted_by(booking => booking.call.start)
-  var found = List<Turnaround>()
-  for at, next in in_order {
-    if turnaround_before(next, in_order[..at], rules) is some(turnaround) { found.push(turnaround) }
+  var history = History {}, found = List<Turnaround>()
+  for next in bookings.sorted_by(booking => booking.call.start) {
+    if history.turnaround_before(next, rules) is some(turnaround) { found.push(turnaround) }
+    history.add(next)
   }
 
   found

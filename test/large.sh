@@ -26,3 +26,11 @@ cat out
 [ "$code" = 1 ]
 grep -qx '10 of 10 units fresh; 222,000 turnarounds checked, 200 short, 0 undecided' out
 [ "$(sed -n '/^UNIT/,$p' film/out/report.txt | grep -c '^Person')" = 224000 ]
+
+# One placeholder name on every row mustn't take time by the square of the rows.
+echo '{"time_zone": "UTC", "minimum_rest_minutes": 660, "units": [{"name": "A", "schedule": "a"}]}' \
+  > film/production.json
+echo 'crew,location,call,wrap' > film/a
+yes 'TBC,Studio,2027-01-08 07:00,2027-01-08 19:00' | head -n 100000 >> film/a
+timeout 50 "$PROGRAM" merge film --builder cat > out 2> err || true
+grep -qx '1 of 1 unit fresh; 99,999 turnarounds checked, 99,999 short, 0 undecided' out
