@@ -7,6 +7,14 @@ import ./turnarounds { Booking, RestRules, Turnaround }
 pub type Standing = fresh(Sheet) | stale(Sheet, Failure) | no_sheet(Failure, why_not_stale: Text)
 
 pub fn Standing.choose(outcome: Outcome, previous: Previous) -> Standing {
+  claim (result is :fresh(_)) == (outcome is :built(_))
+  claim if outcome is :built(sheet) { result == :fresh(sheet) }
+  claim if outcome is :failed(failure) and previous is :found(sheet) {
+    result == :stale(sheet, failure)
+  }
+
+  claim if result is :stale(sheet, _) { previous == :found(sheet) }
+
   match outcome {
     :built(sheet) => :fresh(sheet)
     :failed(failure) => match previous {
@@ -26,15 +34,31 @@ pub fn UnitSheet.calls(self) -> [Call] {
   }
 }
 
-fn UnitSheet.bookings(self) -> List<Booking> {
-  @calls().map(call => Booking { unit: @name, is_stale: @standing is :stale(_, _), call })
+fn all_bookings(units: [UnitSheet]) -> List<Booking> {
+  // Every call is checked under its own unit, whether its sheet is fresh or stale.
+  claim every unit in units {
+    every call in unit.calls() {
+      any booking in result {
+        booking.call == call
+          and booking.unit == unit.name
+          and booking.is_stale == (unit.standing is :stale(_, _))
+      }
+    }
+  }
+
+  claim result.size == units.sum(unit => unit.calls().size)
+
+  units.flat_map(unit => unit.calls()
+    .map(call => Booking { unit: unit.name, is_stale: unit.standing is :stale(_, _), call }))
 }
 
 pub data Merged { units: List<UnitSheet>, turnarounds: List<Turnaround> }
 
 pub fn merge(units: [UnitSheet], rules: RestRules) -> Merged {
-  bookings = units.flat_map(unit => unit.bookings())
-  Merged { units, turnarounds: turnarounds.check(bookings, rules) }
+  claim result.units == units
+  claim result.turnarounds == turnarounds.check(all_bookings(units), rules)
+
+  Merged { units, turnarounds: turnarounds.check(all_bookings(units), rules) }
 }
 
 // Whether the office has anything to chase before it prints.

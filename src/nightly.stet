@@ -4,7 +4,7 @@ import logging
 import ./kept_sheets
 import ./merge { Merged, Standing, UnitSheet }
 import ./production { Production }
-import ./rebuild
+import ./rebuild { Rebuild }
 import ./report
 
 pub data Night { merged: Merged, kept_every_sheet: Bool }
@@ -25,15 +25,43 @@ fn log_outcome(unit: UnitSheet, errors: Str) {
 
 fn save_report(out: Path, text: Str) { io.save("{out}/report.txt", text) }
 
+// A unit is fresh exactly if its own rebuild gave a sheet, and then it has that sheet.
+spec fn are_faithful(units: [UnitSheet], rebuilds: [Rebuild]) -> Bool {
+  units.size == rebuilds.size and every at, unit in units {
+    if rebuilds[at].outcome is :built(sheet) {
+      unit.standing == :fresh(sheet)
+    } else {
+      unit.standing is not :fresh(_)
+    }
+  }
+}
+
 pub fn run(production: Production, builder: Setting?, out: Path) -> Night {
+  claim before io.save(_, _) { rebuild.rebuild_all returned _ }
+  claim if succeeds { save_report returned _ }
+
+  // Nothing is kept, or merged as fresh, but a sheet that was built tonight.
+  claim before kept_sheets.keep(_, sheet, _) {
+    any rebuild.rebuild_all(_, _) returned rebuilds {
+      rebuilds.any(it => it.outcome == :built(sheet))
+    }
+  }
+
+  claim if succeeds {
+    any rebuild.rebuild_all(_, _) returned rebuilds { are_faithful(result.merged.units, rebuilds) }
+  }
+
   sheets_folder: Path = "{out}/sheets"
   io.make_folders(sheets_folder)
 
   // Runs take turns, or a slow one could replace newer sheets with older ones.
   _lock = io.lock("{out}/")
 
+  rebuilds = rebuild.rebuild_all(production, builder)
   var units = List<UnitSheet>(), kept_every_sheet = true
-  for at, rebuilt in rebuild.rebuild_all(production, builder) {
+  for at, rebuilt in rebuilds {
+    invariant are_faithful(units, rebuilds[..at])
+
     name = production.units[at].name
     previous = kept_sheets.previous(name, sheets_folder, production.time_zone)
     unit = UnitSheet { name: name.typed, standing: Standing.choose(rebuilt.outcome, previous) }

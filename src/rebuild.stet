@@ -64,6 +64,15 @@ fn Run.failure(self) -> Failure? {
 }
 
 fn Run.outcome(self, built_at: Moment, time_zone: Zone) -> Outcome {
+  // Only a builder that finished by itself, with code 0, gives a sheet. It's all that it printed.
+  claim if result is :built(sheet) {
+    @ending is some(ending)
+      and ending.status is :exited(0)
+      and ending.complete
+      and not @is_too_large
+      and sheet.csv.bytes == @output
+  }
+
   if @failure() is some(failure) { return :failed(failure) }
   text = @output.utf8() else return :failed(:bad_sheet("it isn't UTF-8"))
   sheet = Sheet.parse(text, built_at, time_zone) catch e { return :failed(:bad_sheet(e.reason)) }
