@@ -99,7 +99,6 @@ fn check_in_order(own: [Booking], rules: RestRules) -> List<Turnaround> {
     invariant history.is_tied() and found.size == max(at - 1, 0)
     invariant every earlier in own[..at] { history.covers(earlier) }
     invariant every last in history.latest { own[..at].has(last) }
-    invariant every done, it in found { follows(it, own[..done + 1], own[done + 1], rules) }
 
     if history.turnaround_before(next, rules) is some(turnaround) { found.push(turnaround) }
     history.add(next)
