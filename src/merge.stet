@@ -28,6 +28,9 @@ pub fn Standing.choose(outcome: Outcome, previous: Previous) -> Standing {
 pub data UnitSheet { name: Text, standing: Standing }
 
 pub fn UnitSheet.calls(self) -> [Call] {
+  claim if @standing is :fresh(sheet) { result == sheet.calls }
+  claim if @standing is :stale(sheet, _) { result == sheet.calls }
+
   match @standing {
     :fresh(sheet) | :stale(sheet, _) => sheet.calls
     :no_sheet(_, _) => []

@@ -1,4 +1,5 @@
 // One night's work: rebuild every sheet, fall back where that failed, and write the report.
+import exec
 import io
 import logging
 import ./kept_sheets
@@ -38,7 +39,11 @@ spec fn are_faithful(units: [UnitSheet], rebuilds: [Rebuild]) -> Bool {
 
 pub fn run(production: Production, builder: Setting?, out: Path) -> Night {
   claim before io.save(_, _) { rebuild.rebuild_all returned _ }
+  claim never uses files except [files.read, io.make_folders, io.lock, io.save, exec.start]
   claim if succeeds { save_report returned _ }
+  claim if succeeds {
+    result.merged == merge.merge(result.merged.units, production.rules)
+  }
 
   // Nothing is kept, or merged as fresh, but a sheet that was built tonight.
   claim before kept_sheets.keep(_, sheet, _) {
