@@ -24,3 +24,20 @@
    builder printed is merged or kept, and it keeps its previous sheet.
 5. A check that involves a stale sheet is still made, and is marked as resting on stale times.
 6. The report is written only after every unit's rebuild has exited.
+
+## Other rules
+- People, locations and units are matched by name, ignoring case and spacing. Two people with the
+  same name need to be told apart on the sheets.
+- A travel time that isn't listed is never guessed. The turnaround is short if it would be even with
+  no travel, and otherwise it's listed as undecided. Staying at one location takes no time.
+- Calls that overlap, or a row that's repeated, give a negative rest, and are flagged. If several
+  calls share the latest wrap, the one that's worst for the person counts.
+- Rest is real elapsed time. A time that the clocks show twice is read as the earlier call or the
+  later wrap, and one that they skip makes the sheet invalid.
+- A rebuild also fails if its builder prints an invalid sheet, even in one row, or exits while a
+  process that it started is still running. A header with no rows is a valid sheet with no calls.
+- A stale sheet is the unit's last good one, however old, with its own dates. The report says when
+  it was built. A unit with none that can be read is listed as NO SHEET.
+- Turnarounds with enough rest are listed only for people who are on more than one unit.
+- A unit's calls are listed in its builder's order.
+- Two runs on the same folder take turns.
