@@ -7,28 +7,39 @@ spec fn falls_short(last: Call, next: Call, rules: RestRules) -> Bool {
   last.wrap.micros() + (travel + rules.minimum_rest) * 60_000_000 > next.start.micros()
 }
 
-spec fn has_travel_time(last: Call, next: Call, rules: RestRules) -> Bool {
+// Rest is only known to be enough if the travel time is known.
+spec fn leaves_enough(last: Call, next: Call, rules: RestRules) -> Bool {
   rules.travel.minutes(last.wrap_location, next.location) is not none
+    and not falls_short(last, next, rules)
 }
 
 pub spec fn is_earlier(one: Booking, other: Booking) -> Bool {
   one.call.crew.key == other.call.crew.key and one.call.start < other.call.start
 }
 
-// The verdict is the right one for the turnaround's own wrap and call.
+// A Duration stops at minus 36,000 years, which a sheet's four-digit years can't reach.
+spec fn micros_of_rest(last: Call, next: Call, travel: Int) -> Int {
+  max(next.start.micros() - (last.wrap.micros() + travel * 60_000_000), -(1 << 60))
+}
+
+// The travel, the rest and the verdict are the right ones for the turnaround's own wrap and call.
 spec fn is_judged(it: Turnaround, rules: RestRules) -> Bool {
-  (it.verdict == :short) == falls_short(it.last.call, it.next.call, rules)
-    and (if it.verdict == :enough { has_travel_time(it.last.call, it.next.call, rules) })
+  last = it.last.call
+  next = it.next.call
+  it.travel == rules.travel.minutes(last.wrap_location, next.location)
+    and it.rest.micros() == micros_of_rest(last, next, it.travel else 0)
+    and (it.verdict == :short) == falls_short(last, next, rules)
+    and (it.verdict == :enough) == leaves_enough(last, next, rules)
 }
 
 // The turnaround takes account of `earlier`, which is one of the person's earlier bookings.
 spec fn accounts_for(it: Turnaround, earlier: Booking, rules: RestRules) -> Bool {
   earlier.call.wrap <= it.last.call.wrap
     and (if earlier.is_stale { it.rests_on_stale_times })
-    and (if earlier.call.wrap == it.last.call.wrap
-        and falls_short(earlier.call, it.next.call, rules) {
-          it.verdict == :short
-        })
+    and (if earlier.call.wrap == it.last.call.wrap {
+      (if falls_short(earlier.call, it.next.call, rules) { it.verdict == :short })
+        and (if it.verdict == :enough { leaves_enough(earlier.call, it.next.call, rules) })
+    })
 }
 
 // The turnaround runs from the person's latest wrap to their call, and is judged and marked
