@@ -30,11 +30,19 @@ pub data UnitSheet { name: Text, standing: Standing }
 pub fn UnitSheet.calls(self) -> [Call] {
   claim if @standing is :fresh(sheet) { result == sheet.calls }
   claim if @standing is :stale(sheet, _) { result == sheet.calls }
+  claim if @standing is :no_sheet(_, _) { result.is_empty() }
 
   match @standing {
     :fresh(sheet) | :stale(sheet, _) => sheet.calls
     :no_sheet(_, _) => []
   }
+}
+
+// The booking is a call on this unit's sheet, and is stale just if that is.
+spec fn UnitSheet.holds(self, booking: Booking) -> Bool {
+  @calls().has(booking.call)
+    and booking.unit == @name
+    and booking.is_stale == (@standing is :stale(_, _))
 }
 
 fn all_bookings(units: [UnitSheet]) -> List<Booking> {
@@ -49,6 +57,10 @@ fn all_bookings(units: [UnitSheet]) -> List<Booking> {
     }
   }
 
+  claim every booking in result {
+    any unit in units { unit.holds(booking) }
+  }
+
   claim result.size == units.sum(unit => unit.calls().size)
 
   units.flat_map(unit => unit.calls()
@@ -60,6 +72,16 @@ pub data Merged { units: List<UnitSheet>, turnarounds: List<Turnaround> }
 pub fn merge(units: [UnitSheet], rules: RestRules) -> Merged {
   claim result.units == units
   claim result.turnarounds == turnarounds.check(all_bookings(units), rules)
+
+  // Nobody is told to doubt a check on someone who isn't on any stale sheet.
+  claim every it in result.turnarounds {
+    if it.rests_on_stale_times {
+      any unit in units {
+        unit.standing is :stale(_, _)
+          and unit.calls().any(call => call.crew.key == it.next.call.crew.key)
+      }
+    }
+  }
 
   Merged { units, turnarounds: turnarounds.check(all_bookings(units), rules) }
 }

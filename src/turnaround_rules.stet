@@ -42,15 +42,26 @@ spec fn accounts_for(it: Turnaround, earlier: Booking, rules: RestRules) -> Bool
     })
 }
 
+// The person has a call on a stale sheet that starts no later than `next`, or is `next` itself.
+spec fn involves_stale_sheet(next: Booking, bookings: [Booking]) -> Bool {
+  any booking in bookings {
+    booking.is_stale
+      and booking.call.crew.key == next.call.crew.key
+      and booking.call.start <= next.call.start
+  }
+}
+
 // The turnaround runs from the person's latest wrap to their call, and is judged and marked
-// rightly.
+// rightly. A call is only measured from its own wrap if its row is repeated.
 pub spec fn is_right(it: Turnaround, bookings: [Booking], rules: RestRules) -> Bool {
   bookings.has(it.last)
     and bookings.has(it.next)
+    and (if it.last == it.next { bookings.count_of(it.next) > 1 })
     and it.last.call.crew.key == it.next.call.crew.key
     and it.last.call.start <= it.next.call.start
     and is_judged(it, rules)
     and (if it.last.is_stale or it.next.is_stale { it.rests_on_stale_times })
+    and (if it.rests_on_stale_times { involves_stale_sheet(it.next, bookings) })
     and (every earlier in bookings {
       if is_earlier(earlier, it.next) { accounts_for(it, earlier, rules) }
     })
@@ -76,7 +87,7 @@ spec fn follows(it: Turnaround, earlier: [Booking], next: Booking, rules: RestRu
   it.next == next
     and earlier.has(it.last)
     and is_judged(it, rules)
-    and (if next.is_stale { it.rests_on_stale_times })
+    and it.rests_on_stale_times == (next.is_stale or earlier.any(booking => booking.is_stale))
     and every booking in earlier { accounts_for(it, booking, rules) }
 }
 

@@ -56,6 +56,7 @@ fn History.add(edit self, booking: Booking) {
   }
 
   claim every last in @latest { last == booking or (old @latest).has(last) }
+  claim @has_stale == (old @has_stale or booking.is_stale)
 
   wrap = booking.call.wrap
   place = booking.call.wrap_location
@@ -99,6 +100,7 @@ fn check_in_order(own: [Booking], rules: RestRules) -> List<Turnaround> {
     invariant history.is_tied() and found.size == max(at - 1, 0)
     invariant every earlier in own[..at] { history.covers(earlier) }
     invariant every last in history.latest { own[..at].has(last) }
+    invariant history.has_stale == own[..at].any(earlier => earlier.is_stale)
 
     if history.turnaround_before(next, rules) is some(turnaround) { found.push(turnaround) }
     history.add(next)
