@@ -30,6 +30,24 @@ fn give_up(message: Str) -> u8 {
 }
 
 fn merge(folder: Path, builder_program: Setting?) -> u8 {
+  // These are the README's exit codes, so they're written out.
+  claim nightly.run.calls.size <= 1
+  claim result == 2 or nightly.run returned _
+  claim every nightly.run(_, _, _) returned night {
+    if not night.kept_every_sheet {
+      result == 3
+    } else if night.merged.is_all_clear() {
+      result == 0
+    } else {
+      result == 1
+    }
+  }
+
+  // The night is run with the settings that were read, and the builder that was asked for.
+  claim before nightly.run(film, program, _) {
+    program == builder_program and last Production.parse returned parsed and identical(parsed, film)
+  }
+
   settings_file: Path = "{folder}/production.json"
   settings = io.read_text(settings_file) catch e { return give_up("{e}") }
   film = Production.parse(settings, folder) catch e {
@@ -53,6 +71,11 @@ fn build(schedule: Path) -> u8 {
 }
 
 fn main() -> u8 {
+  claim every merge(_, _) returned code { result == code }
+  claim after cli.read<Options>(_, _, _, _, _) returned options {
+    if options.command is :merge(_, _) { merge returned _ }
+  }
+
   options = cli.read<Options>("callmerge") catch e { return cli.report(e) }
   match options.command {
     :merge(folder, given) => merge(folder.path(), given.builder?.setting())

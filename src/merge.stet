@@ -69,9 +69,27 @@ fn all_bookings(units: [UnitSheet]) -> List<Booking> {
 
 pub data Merged { units: List<UnitSheet>, turnarounds: List<Turnaround> }
 
+// Someone who's called to `one` is also called to `other` before they can have had their rest.
+spec fn are_competing(one: UnitSheet, other: UnitSheet, rules: RestRules) -> Bool {
+  any first in one.calls() {
+    any second in other.calls() {
+      first.crew.key == second.crew.key
+        and first.start <= second.start
+        and second.start.micros() - first.wrap.micros() < rules.minimum_rest * 60_000_000
+    }
+  }
+}
+
 pub fn merge(units: [UnitSheet], rules: RestRules) -> Merged {
   claim result.units == units
   claim result.turnarounds == turnarounds.check(all_bookings(units), rules)
+
+  // The night is never all clear while two units have someone at once, or with too little between.
+  claim every one in units {
+    every other in units {
+      if one.name != other.name and are_competing(one, other, rules) { not result.is_all_clear() }
+    }
+  }
 
   // Nobody is told to doubt a check on someone who isn't on any stale sheet.
   claim every it in result.turnarounds {
@@ -86,8 +104,15 @@ pub fn merge(units: [UnitSheet], rules: RestRules) -> Merged {
   Merged { units, turnarounds: turnarounds.check(all_bookings(units), rules) }
 }
 
+pub spec fn Merged.is_all_clear(self) -> Bool {
+  (every unit in @units { unit.standing is :fresh(_) })
+    and every it in @turnarounds { it.verdict is not :short and it.verdict is not :unknown }
+}
+
 // Whether the office has anything to chase before it prints.
 pub fn Merged.needs_attention(self) -> Bool {
+  claim result == not @is_all_clear()
+
   @units.any(unit => unit.standing is not :fresh(_))
     or @turnarounds.any(turnaround => turnaround.verdict != :enough)
 }
