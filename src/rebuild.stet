@@ -63,14 +63,22 @@ fn Run.failure(self) -> Failure? {
   }
 }
 
+spec fn is_clean(ending: exec.RunResult) -> Bool { ending.status is :exited(0) and ending.complete }
+
 fn Run.outcome(self, built_at: Moment, time_zone: Zone) -> Outcome {
   // Only a builder that finished by itself, with code 0, gives a sheet. It's all that it printed.
   claim if result is :built(sheet) {
     @ending is some(ending)
-      and ending.status is :exited(0)
-      and ending.complete
+      and is_clean(ending)
       and not @is_too_large
       and sheet.csv.bytes == @output
+  }
+
+  // Such a builder's sheet is never turned down if it can be read.
+  claim if @ending is some(ending) and is_clean(ending) and not @is_too_large {
+    if @output.utf8() is some(text) and Sheet.parse(text, built_at, time_zone) returns sheet {
+      result == :built(sheet)
+    }
   }
 
   if @failure() is some(failure) { return :failed(failure) }
@@ -89,7 +97,36 @@ fn start_builder(builder: Setting?, schedule: Path) -> exec.StartResult {
   }
 }
 
+// These describe what std/children has reported of the child whose key is `unit`.
+pub spec fn has_exited(unit: Int) -> Bool {
+  any Children<Int>.next returned event { event is some(:exited(key, _)) and key == unit }
+}
+
+spec fn has_exited_cleanly(unit: Int) -> Bool {
+  any Children<Int>.next returned event {
+    event is some(:exited(key, ending)) and key == unit and is_clean(ending)
+  }
+}
+
+spec fn printed_by(unit: Int) -> [u8] {
+  Children<Int>.next.calls.flat_map(call => {
+    if call.result is some(some(:output(key, bytes))) and key == unit { bytes } else { [] }
+  })
+}
+
+// Each run holds what its own child did, and nothing of another's.
+spec fn are_recorded(runs: [Run]) -> Bool {
+  every at, run in runs {
+    (run.is_too_large or run.output == printed_by(at))
+      and if run.ending is some(ending) {
+        has_exited(at) and (if is_clean(ending) { has_exited_cleanly(at) })
+      }
+  }
+}
+
 fn run_builders(production: Production, builder: Setting?) -> List<Run> {
+  claim result.size == production.units.size and are_recorded(result)
+
   var running = Children<Int>.new(max_queued_bytes: 0)
   for at, unit in production.units {
     _ = running.add(at, start_builder(builder, unit.schedule), timeout: unit.timeout)
@@ -97,8 +134,12 @@ fn run_builders(production: Production, builder: Setting?) -> List<Run> {
 
   var runs = List.filled(production.units.size, Run {})
   while not running.is_empty() {
+    invariant runs.size == production.units.size and are_recorded(runs)
+
     running.wait()
     while running.next() is some(event) {
+      invariant runs.size == production.units.size and are_recorded(runs)
+
       match event {
         :output(at, bytes) => if runs[at].output.size + bytes.size <= production.max_sheet_bytes {
           runs[at].output.extend(bytes)
@@ -123,6 +164,28 @@ fn run_builders(production: Production, builder: Setting?) -> List<Run> {
 // Returns once every builder has exited, with a Rebuild for each unit, in the units' order. With no
 // `builder`, each child is this program's own build command.
 pub fn rebuild_all(production: Production, builder: Setting?) -> List<Rebuild> {
+  // Each child runs the builder on one unit's schedule, under that unit's key and time limit.
+  claim before Children<Int>.add(_, key, child, timeout, _) {
+    0 <= key < production.units.size
+      and timeout == production.units[key].timeout
+      and last start_builder(program, schedule) returned started
+      and identical(started, child)
+      and program == builder
+      and schedule == production.units[key].schedule
+  }
+
+  // Every unit's builder has started before any is waited for, and has exited by the end.
+  claim before Children<Int>.wait(_) { Children<Int>.add.calls.size == production.units.size }
+  claim every at in 0..production.units.size { has_exited(at) }
+
+  // A unit's sheet is all that its own builder printed, and that builder exited cleanly.
+  claim result.size == production.units.size
+  claim every at, rebuilt in result {
+    if rebuilt.outcome is :built(sheet) {
+      has_exited_cleanly(at) and sheet.csv.bytes == printed_by(at)
+    }
+  }
+
   began = Clock.now()
 
   // Nothing is parsed until all have exited, or one large sheet could use up another unit's time.
