@@ -14,11 +14,30 @@ pub type Previous = found(Sheet) | never_built | unreadable(Text)
 fn file_of(unit: Name, folder: Path) -> Path { "{folder}/{unit.key}.json" }
 
 pub fn keep(unit: Name, sheet: Sheet, folder: Path) {
+  claim if succeeds { io.save returned _ }
+  claim before io.save(path, contents, _) {
+    path == file_of(unit, folder)
+      and json.spells(contents, KeptSheet { built_at: sheet.built_at, csv: sheet.csv })
+  }
+
   kept = KeptSheet { built_at: sheet.built_at, csv: sheet.csv }
   io.save(file_of(unit, folder), json.encode(kept))
 }
 
 pub fn previous(unit: Name, folder: Path, time_zone: Zone) -> Previous {
+  claim before io.read(path, _) { path == file_of(unit, folder) }
+  claim if result is :found(_) { io.read returned _ }
+
+  // If the file holds what `keep` saved, that's the sheet, with the time that it was first built.
+  claim every io.read(_, _) returned contents {
+    every kept: KeptSheet {
+      if json.spells(contents, kept)
+          and Sheet.parse(kept.csv, kept.built_at, time_zone) returns sheet {
+        result == :found(sheet)
+      }
+    }
+  }
+
   contents = io.read(file_of(unit, folder)) catch e {
     return if e.reason is :missing { :never_built } else { :unreadable("{e}") }
   }

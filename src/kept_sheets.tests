@@ -21,3 +21,21 @@ test "a damaged sheet isn't taken for a missing or an empty one" {
   io.save("sheets/main.json", each("", `{"built_at": "2027-01-07T21:00:00Z", "csv": ""}`))
   expect previous(unit("Main"), "sheets", Zone.new_utc()) is :unreadable(_)
 }
+
+test "units whose names are alike, or look like paths, don't share a file" {
+  utc = Zone.new_utc()
+  names = ["2nd", "2nd.json", "2nd.", "2 nd", "2_nd", "2-nd", "-2nd", "2ñd", ".", "..", `a\b`]
+  io.make_folders("sheets")
+  for at, name in names {
+    keep(
+      unit(name),
+      Sheet.parse("crew,location,call,wrap", Moment.epoch() + 1h * at, utc),
+      "sheets",
+    )
+  }
+
+  for at, name in names {
+    expect previous(unit(name), "sheets", utc) is :found(found)
+      and found.built_at == Moment.epoch() + 1h * at
+  }
+}

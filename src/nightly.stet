@@ -24,6 +24,8 @@ fn log_outcome(unit: UnitSheet, errors: Str) {
   }
 }
 
+fn sheets_folder_in(out: Path) -> Path { "{out}/sheets" }
+
 fn save_report(out: Path, text: Str) { io.save("{out}/report.txt", text) }
 
 // A unit is fresh exactly if its own rebuild gave a sheet, and then it has that sheet.
@@ -37,6 +39,24 @@ spec fn are_faithful(units: [UnitSheet], rebuilds: [Rebuild]) -> Bool {
   }
 }
 
+// Each unit's standing comes from its own rebuild, and from what was kept under its own name.
+spec fn are_their_own(units: [UnitSheet], production: Production, rebuilds: [Rebuild]) -> Bool {
+  units.size <= min(production.units.size, rebuilds.size) and every at, unit in units {
+    name = production.units[at].name
+    unit.name == name.typed and any kept_sheets.previous(owner, _, _) returned previous {
+      owner == name and unit.standing == Standing.choose(rebuilds[at].outcome, previous)
+    }
+  }
+}
+
+spec fn are_kept_if_fresh(units: [UnitSheet], production: Production) -> Bool {
+  units.size <= production.units.size and every at, unit in units {
+    if unit.standing is :fresh(sheet) {
+      kept_sheets.keep(production.units[at].name, sheet) returned _
+    }
+  }
+}
+
 pub fn run(production: Production, builder: Setting?, out: Path) -> Night {
   claim before io.save(_, _) { rebuild.rebuild_all returned _ }
   claim never uses files except [files.read, io.make_folders, io.lock, io.save, exec.start]
@@ -45,18 +65,41 @@ pub fn run(production: Production, builder: Setting?, out: Path) -> Night {
     result.merged == merge.merge(result.merged.units, production.rules)
   }
 
-  // Nothing is kept, or merged as fresh, but a sheet that was built tonight.
-  claim before kept_sheets.keep(_, sheet, _) {
-    any rebuild.rebuild_all(_, _) returned rebuilds {
-      rebuilds.any(it => it.outcome == :built(sheet))
-    }
+  // The units are rebuilt once, and each is merged with its own sheet, tonight's or its previous.
+  claim rebuild.rebuild_all.calls.size <= 1
+  claim before rebuild.rebuild_all(film, program) {
+    identical(film, production) and program == builder
   }
 
   claim if succeeds {
-    any rebuild.rebuild_all(_, _) returned rebuilds { are_faithful(result.merged.units, rebuilds) }
+    any rebuild.rebuild_all(_, _) returned rebuilds {
+      rebuilds.size == production.units.size
+        and are_faithful(result.merged.units, rebuilds)
+        and are_their_own(result.merged.units, production, rebuilds)
+    }
   }
 
-  sheets_folder: Path = "{out}/sheets"
+  // Nothing is kept under a unit's name but the sheet that its own builder gave tonight.
+  claim before kept_sheets.keep(name, sheet, _) {
+    any rebuild.rebuild_all(_, _) returned rebuilds {
+      any at, unit in production.units {
+        unit.name == name and at < rebuilds.size and rebuilds[at].outcome == :built(sheet)
+      }
+    }
+  }
+
+  // Every fresh sheet is kept unless the result says otherwise, and where later nights will look.
+  claim if succeeds and result.kept_every_sheet {
+    are_kept_if_fresh(result.merged.units, production)
+  }
+
+  claim if succeeds { result.kept_every_sheet == kept_sheets.keep never failed }
+  claim before kept_sheets.keep(_, _, folder) { folder == sheets_folder_in(out) }
+  claim before kept_sheets.previous(_, folder, time_zone) {
+    folder == sheets_folder_in(out) and identical(time_zone, production.time_zone)
+  }
+
+  sheets_folder = sheets_folder_in(out)
   io.make_folders(sheets_folder)
 
   // Runs take turns, or a slow one could replace newer sheets with older ones.
@@ -66,6 +109,8 @@ pub fn run(production: Production, builder: Setting?, out: Path) -> Night {
   var units = List<UnitSheet>(), kept_every_sheet = true
   for at, rebuilt in rebuilds {
     invariant are_faithful(units, rebuilds[..at])
+    invariant are_their_own(units, production, rebuilds)
+    invariant if kept_every_sheet { are_kept_if_fresh(units, production) }
 
     name = production.units[at].name
     previous = kept_sheets.previous(name, sheets_folder, production.time_zone)

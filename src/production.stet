@@ -36,7 +36,16 @@ fn read_name(text: Str, of: Str) -> Name {
   Name.parse(text) else fail BadSettings { reason: "a {of} has a blank name" }
 }
 
+// Sheets are kept by name, so two units with one name would fall back on each other's.
+pub spec fn have_different_names(units: [Unit]) -> Bool {
+  every at, unit in units {
+    every other in units[..at] { other.name.key != unit.name.key }
+  }
+}
+
 fn read_units(listed: [UnitSettings], folder: Path) -> List<Unit> {
+  claim if succeeds { result.size == listed.size and have_different_names(result) }
+
   if listed.is_empty() { fail BadSettings { reason: "there are no units" } }
 
   var units = List<Unit>()
@@ -75,6 +84,8 @@ fn read_travel(routes: [Route]) -> Travel {
 
 // The schedules are named from `folder`. A misspelled field is refused, and doesn't get a default.
 pub fn Production.parse(text: Str, folder: Path) -> Production {
+  claim if succeeds { result.units.size > 0 and have_different_names(result.units) }
+
   settings = json.decode_strict<Settings>(text) catch e { fail BadSettings { reason: "{e}" } }
   time_zone = tzdata.load(settings.time_zone)
     else fail BadSettings { reason: "there's no time zone called {settings.time_zone}" }
