@@ -26,7 +26,9 @@ fn log_outcome(unit: UnitSheet, errors: Str) {
 
 fn sheets_folder_in(out: Path) -> Path { "{out}/sheets" }
 
-fn save_report(out: Path, text: Str) { io.save("{out}/report.txt", text) }
+fn report_file_in(out: Path) -> Path { "{out}/report.txt" }
+
+fn save_report(out: Path, text: Str) { io.save(report_file_in(out), text) }
 
 // A unit is fresh exactly if its own rebuild gave a sheet, and then it has that sheet.
 spec fn are_faithful(units: [UnitSheet], rebuilds: [Rebuild]) -> Bool {
@@ -63,6 +65,17 @@ pub fn run(production: Production, builder: Setting?, out: Path) -> Night {
   claim if succeeds { save_report returned _ }
   claim if succeeds {
     result.merged == merge.merge(result.merged.units, production.rules)
+  }
+
+  // What's saved is the report of that merge, and nothing else is saved but the kept sheets.
+  claim never uses io.save except [save_report, kept_sheets.keep]
+  claim save_report.calls.size <= 1
+  claim if succeeds {
+    any Clock.now() returned now {
+      last io.save(path, text, _) returned _
+        and path == report_file_in(out)
+        and text == report.render(result.merged, production, now).bytes
+    }
   }
 
   // The units are rebuilt once, and each is merged with its own sheet, tonight's or its previous.

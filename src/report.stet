@@ -15,12 +15,26 @@ fn hours(length: Duration) -> Text {
 }
 
 // With no rows, the table is left out, header and all.
-fn section(title: Str, header: List<Text>, rows: List<List<Text>>, if_empty: Str) -> Text {
-  body = if rows.is_empty() { "{if_empty}\n" } else { unicode.format_table([header] + rows, []) }
-  "\n{printf.replace_control_chars(title)}\n{body}"
+data Section { title: Text, header: List<Text>, rows: List<List<Text>>, if_empty: Text }
+
+fn Section.text(self) -> Text {
+  claim result.starts_with("\n{printf.replace_control_chars(@title)}\n")
+  claim @rows.is_empty() or result.ends_with(unicode.format_table([@header] + @rows, []))
+
+  body = if @rows.is_empty() {
+    "{@if_empty}\n"
+  } else {
+    unicode.format_table([@header] + @rows, [])
+  }
+
+  "\n{printf.replace_control_chars(@title)}\n{body}"
 }
 
 fn status(unit: UnitSheet, time_zone: Zone) -> Text {
+  claim result.starts_with("fresh") == (unit.standing is :fresh(_))
+  claim result.starts_with("STALE") == (unit.standing is :stale(_, _))
+  claim result.starts_with("NO SHEET") == (unit.standing is :no_sheet(_, _))
+
   match unit.standing {
     :fresh(sheet) => "fresh, built {clock(sheet.built_at, time_zone)}"
     :stale(sheet, failure) => "STALE, from {clock(sheet.built_at, time_zone)}: {failure.reason()}"
@@ -29,6 +43,14 @@ fn status(unit: UnitSheet, time_zone: Zone) -> Text {
 }
 
 fn call_row(call: Call, time_zone: Zone) -> List<Text> {
+  claim result is [crew, start, wrap, location]
+    and crew == call.crew.typed
+    and start == clock(call.start, time_zone)
+    and wrap == clock(call.wrap, time_zone)
+    and location.starts_with(call.location.typed)
+    and (call.wrap_location.key == call.location.key
+      or location.ends_with(call.wrap_location.typed))
+
   moved = if call.wrap_location.key == call.location.key {
     ""
   } else {
@@ -43,13 +65,23 @@ fn call_row(call: Call, time_zone: Zone) -> List<Text> {
   ]
 }
 
-fn unit_section(unit: UnitSheet, time_zone: Zone) -> Text {
-  section(
-    "UNIT {unit.name}: {status(unit, time_zone)}",
-    ["Crew", "Call", "Wrap", "Location"],
-    unit.calls().map(call => call_row(call, time_zone)),
-    if unit.standing is :no_sheet(_, _) { "Its calls aren't known." } else { "No calls." },
-  )
+fn unit_section(unit: UnitSheet, time_zone: Zone) -> Section {
+  claim result.title == "UNIT {unit.name}: {status(unit, time_zone)}"
+
+  // Each of the unit's calls has one row, and there are no others.
+  claim result.rows.size == unit.calls().size
+  claim every at, call in unit.calls() { result.rows[at] == call_row(call, time_zone) }
+
+  Section {
+    title: "UNIT {unit.name}: {status(unit, time_zone)}",
+    header: ["Crew", "Call", "Wrap", "Location"],
+    rows: unit.calls().map(call => call_row(call, time_zone)),
+    if_empty: if unit.standing is :no_sheet(_, _) {
+      "Its calls aren't known."
+    } else {
+      "No calls."
+    },
+  }
 }
 
 fn turnaround_row(turnaround: Turnaround, time_zone: Zone) -> List<Text> {
@@ -73,11 +105,16 @@ fn turnaround_row(turnaround: Turnaround, time_zone: Zone) -> List<Text> {
   ]
 }
 
-fn turnaround_section(title: Str, listed: [Turnaround], time_zone: Zone) -> Text {
+fn turnaround_section(title: Str, listed: [Turnaround], time_zone: Zone) -> Section {
   rows = listed
     .sorted_by(turnaround => turnaround.next.call.start)
     .map(turnaround => turnaround_row(turnaround, time_zone))
-  section(title, ["Crew", "Last wrap", "Next call", "Travel", "Rest", "Notes"], rows, "None.")
+  Section {
+    title,
+    header: ["Crew", "Last wrap", "Next call", "Travel", "Rest", "Notes"],
+    rows,
+    if_empty: "None.",
+  }
 }
 
 // Returns the keys of the people who work on more than one unit.
@@ -122,21 +159,46 @@ fn heading(merged: Merged, production: Production, now: Moment) -> Text {
   text
 }
 
-pub fn render(merged: Merged, production: Production, now: Moment) -> Text {
-  time_zone = production.time_zone
+fn turnaround_sections(merged: Merged, time_zone: Zone) -> List<Section> {
   shared = shared_crew(merged.units)
   short = merged.turnarounds.filter(it => it.verdict == :short)
   unknown = merged.turnarounds.filter(it => it.verdict == :unknown)
   enough =
     merged.turnarounds.filter(it => it.verdict == :enough and shared.has(it.next.call.crew.key))
 
-  var text = heading(merged, production, now)
-  text.add(turnaround_section("SHORT TURNAROUNDS", short, time_zone))
+  var sections: List<Section> = [turnaround_section("SHORT TURNAROUNDS", short, time_zone)]
   if not unknown.is_empty() {
-    text.add(turnaround_section("UNDECIDED TURNAROUNDS", unknown, time_zone))
+    sections.push(turnaround_section("UNDECIDED TURNAROUNDS", unknown, time_zone))
   }
 
-  text.add(turnaround_section("SHARED CREW WITH ENOUGH REST", enough, time_zone))
-  for unit in merged.units { text.add(unit_section(unit, time_zone)) }
+  sections.push(turnaround_section("SHARED CREW WITH ENOUGH REST", enough, time_zone))
+  sections
+}
+
+pub fn render(merged: Merged, production: Production, now: Moment) -> Text {
+  // The report is these parts, each once, and nothing else.
+  claim result.bytes
+    == heading(merged, production, now).bytes
+      + turnaround_sections(merged, production.time_zone).flat_map(section => section.text().bytes)
+      + merged.units.flat_map(unit => unit_section(unit, production.time_zone).text().bytes)
+
+  time_zone = production.time_zone
+  var text = heading(merged, production, now)
+  spec start = text.bytes
+  sections = turnaround_sections(merged, time_zone)
+  for at, section in sections {
+    invariant text.bytes == start + sections[..at].flat_map(done => done.text().bytes)
+
+    text.add(section.text())
+  }
+
+  spec middle = text.bytes
+  for at, unit in merged.units {
+    invariant text.bytes
+      == middle + merged.units[..at].flat_map(done => unit_section(done, time_zone).text().bytes)
+
+    text.add(unit_section(unit, time_zone).text())
+  }
+
   text
 }
