@@ -1,15 +1,27 @@
 // The daily report, as plain text to print.
+part report_rules
+
 import printf
 import unicode
 import zone { Zone }
 import ./merge { Merged, UnitSheet }
 import ./production { Production }
 import ./sheets { Call }
-import ./turnarounds { Turnaround }
+import ./turnarounds { Turnaround, Verdict }
 
 fn clock(moment: Moment, time_zone: Zone) -> Text { time_zone.format("%a %F %H:%M", moment) }
 
 fn hours(length: Duration) -> Text {
+  // Any whole number of minutes is written exactly, with its sign.
+  claim every h: u32 {
+    every m in 0..60 {
+      written = "{h}h{m.zero_pad(2)}"
+      micros = (h * 60 + m) * 60_000_000
+      (if length.micros() == micros { result == written })
+        and (if length.micros() == -micros and micros > 0 { result == "-{written}" })
+    }
+  }
+
   minutes = length.seconds().abs() / 60
   "{if length < 0s { "-" } else { "" }}{minutes / 60}h{(minutes % 60).zero_pad(2)}"
 }
@@ -84,7 +96,9 @@ fn unit_section(unit: UnitSheet, time_zone: Zone) -> Section {
   }
 }
 
-fn turnaround_row(turnaround: Turnaround, time_zone: Zone) -> List<Text> {
+fn notes_on(turnaround: Turnaround) -> List<Text> {
+  claim result.has("rests on stale times") == turnaround.rests_on_stale_times
+
   last = turnaround.last.call
   next = turnaround.next.call
   var notes = List<Text>()
@@ -94,18 +108,40 @@ fn turnaround_row(turnaround: Turnaround, time_zone: Zone) -> List<Text> {
   }
 
   if turnaround.rests_on_stale_times { notes.push("rests on stale times") }
+  notes
+}
 
+fn turnaround_row(turnaround: Turnaround, time_zone: Zone) -> List<Text> {
+  claim result is [crew, wrap, call, travel, rest, notes]
+    and crew == turnaround.next.call.crew.typed
+    and wrap == "{clock(turnaround.last.call.wrap, time_zone)} {turnaround.last.unit}"
+    and call == "{clock(turnaround.next.call.start, time_zone)} {turnaround.next.unit}"
+    and notes == notes_on(turnaround).join("; ")
+    and if turnaround.travel is some(minutes) {
+      travel == hours(1m * Int(minutes)) and rest == hours(turnaround.rest)
+    } else {
+      travel == "?" and rest == "at most {hours(turnaround.rest)}"
+    }
+
+  last = turnaround.last.call
+  next = turnaround.next.call
   [
     next.crew.typed,
     "{clock(last.wrap, time_zone)} {turnaround.last.unit}",
     "{clock(next.start, time_zone)} {turnaround.next.unit}",
     turnaround.travel.map(minutes => hours(1m * Int(minutes))) else "?",
     "{if turnaround.travel is none { "at most " } else { "" }}{hours(turnaround.rest)}",
-    notes.join("; "),
+    notes_on(turnaround).join("; "),
   ]
 }
 
 fn turnaround_section(title: Str, listed: [Turnaround], time_zone: Zone) -> Section {
+  claim result.title == title and result.rows.size == listed.size
+  claim every it in listed { result.rows.has(turnaround_row(it, time_zone)) }
+  claim every row in result.rows {
+    any it in listed { row == turnaround_row(it, time_zone) }
+  }
+
   rows = listed
     .sorted_by(turnaround => turnaround.next.call.start)
     .map(turnaround => turnaround_row(turnaround, time_zone))
@@ -119,9 +155,40 @@ fn turnaround_section(title: Str, listed: [Turnaround], time_zone: Zone) -> Sect
 
 // Returns the keys of the people who work on more than one unit.
 fn shared_crew(units: [UnitSheet]) -> Set<Text> {
+  claim every crew: Text { result.has(crew) == is_shared(crew, units) }
+
   var first_unit = Map<Text, Int>(), shared = Set<Text>()
   for at, unit in units {
-    for call in unit.calls() {
+    invariant every crew, first in first_unit {
+      0 <= first < at and is_on(crew, units[first].calls())
+    }
+
+    invariant every crew: Text {
+      if is_on_any(crew, units[..at]) { first_unit.has(crew) }
+    }
+
+    invariant every crew: Text { shared.has(crew) == is_shared(crew, units[..at]) }
+
+    calls = unit.calls()
+    for done, call in calls {
+      invariant every crew, first in first_unit {
+        0 <= first <= at and is_on(crew, units[first].calls())
+      }
+
+      invariant every crew: Text {
+        is_on_any(crew, units[..at]) == (first_unit.get(crew) is some(first) and first < at)
+      }
+
+      invariant every crew: Text {
+        if is_on(crew, calls[..done]) { first_unit.has(crew) }
+      }
+
+      invariant every crew: Text {
+        shared.has(crew)
+          == (is_shared(crew, units[..at])
+            or (is_on(crew, calls[..done]) and is_on_any(crew, units[..at])))
+      }
+
       if first_unit.get_or_insert(call.crew.key, at) != at { shared.add(call.crew.key) }
     }
   }
@@ -140,6 +207,12 @@ pub fn summary(merged: Merged) -> Text {
 }
 
 fn heading(merged: Merged, production: Production, now: Moment) -> Text {
+  claim every unit in merged.units {
+    if unit.standing is :stale(_, _) {
+      result.contains("CHASE BEFORE PRINTING: {unit.name} is stale.\n")
+    }
+  }
+
   var text = """
     DAILY CALL REPORT, merged {clock(now, production.time_zone)}
     {summary(merged)}.
@@ -160,6 +233,24 @@ fn heading(merged: Merged, production: Production, now: Moment) -> Text {
 }
 
 fn turnaround_sections(merged: Merged, time_zone: Zone) -> List<Section> {
+  // Every short or undecided turnaround is listed, and so is every one of the shared crew's.
+  claim every it in merged.turnarounds {
+    if it.verdict != :enough or is_shared(it.next.call.crew.key, merged.units) {
+      any section in result {
+        section.title == title_for(it.verdict) and section.rows.has(turnaround_row(it, time_zone))
+      }
+    }
+  }
+
+  // Nothing is listed but a turnaround, under its own verdict.
+  claim every section in result {
+    every row in section.rows {
+      any it in merged.turnarounds {
+        section.title == title_for(it.verdict) and row == turnaround_row(it, time_zone)
+      }
+    }
+  }
+
   shared = shared_crew(merged.units)
   short = merged.turnarounds.filter(it => it.verdict == :short)
   unknown = merged.turnarounds.filter(it => it.verdict == :unknown)
