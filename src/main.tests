@@ -1,6 +1,7 @@
 // These tests run the real main on a simulated machine.
 import exec { Script }
 import server/scenarios { CommandResult, read_file, run_command, start_command, write_file }
+import ./office_model { Office, Shifts, csv_of, model_settings }
 
 with scenarios
 
@@ -142,5 +143,45 @@ test "after a kill, a power cut or a disk fault, there's a whole report and a sh
     expect run_command("merge film --builder broken").exit_code == 1
     expect saved_report().count("STALE") == 2
     expect saved_report().contains("07:44") or saved_report().contains("07:45")
+  })
+}
+
+type Mishap = crashes | hangs | garbles
+
+// What one unit's builder prints, and what then goes wrong, if anything.
+data Attempt { shifts: Shifts, mishap: Mishap? }
+type Nights = List<[Attempt; 3]> where it.size <= 3
+
+// The builder prints its sheet in two pieces, so that the units' output is interleaved.
+fn Attempt.script(self, unit: Int) -> Script {
+  sheet = csv_of(unit, @shifts)
+  half = sheet.size / 2
+  var script = Script {
+    steps: [:stdout(sheet[..half]), :sleep(3s - 1s * unit), :stdout(sheet[half..])],
+  }
+
+  match @mishap {
+    some(:crashes) => script.code = 139
+    some(:hangs) => script.steps.push(:sleep(1h))
+    some(:garbles) => script.steps.push(:stdout("ann,studio,2027-01-0"))
+    none => {}
+  }
+
+  script
+}
+
+test "night after night, the saved report and the exit code match a slow model" (nights: Nights) {
+  with_film(() => {
+    write_file("film/production.json", model_settings)
+    var office = Office {}
+    for night in nights {
+      for unit, attempt in night {
+        Exec.register_once("builder", attempt.script(unit), ["./film/{unit}"])
+        office.rebuild(unit, attempt.shifts, has_finished: attempt.mishap is none)
+      }
+
+      exit_code = run_command(merge_command).exit_code
+      expect exit_code == office.expect_report(saved_report())
+    }
   })
 }

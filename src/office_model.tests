@@ -1,0 +1,175 @@
+// A slow model of several nights' merges, written from the spec, for main.tests. It shares no code
+// with the program, and checks what the proofs stop at: the CSV that's read and the text that's
+// saved.
+
+pub const model_settings = `
+  {"time_zone": "America/New_York", "minimum_rest_minutes": 600,
+   "units": [{"name": "Main", "schedule": "0"}, {"name": "Second", "schedule": "1"},
+             {"name": "Splinter", "schedule": "2"}],
+   "travel": [{"from": "Studio", "to": "Quarry", "minutes": 60},
+              {"from": "Quarry", "to": "Studio", "minutes": 120},
+              {"from": "Studio", "to": "Beach", "minutes": 180}]}
+  `
+
+const unit_names = ["Main", "Second", "Splinter"]
+
+pub type Person = ann | bo
+pub type Place = studio | quarry | beach
+
+table travel_minutes(from: Place, to: Place) -> Int? {
+  :studio | :quarry => 60
+  :quarry | :studio => 120
+  :studio | :beach  => 180
+  :beach  | :studio => 180
+  :quarry | :beach  => none
+  :beach  | :quarry => none
+  _       | _       => 0
+}
+
+pub type Hour = Int where 0 <= it <= 32
+pub type Length = Int where 1 <= it <= 12
+
+pub data Shift {
+  who: Person,
+  is_in_capitals: Bool,
+  from: Place,
+  to: Place,
+  start: Hour,
+  length: Length,
+}
+
+pub type Shifts = List<Shift> where it.size <= 3
+
+// A row of a sheet. Its times are in minutes from the start of Thursday 2027-01-07.
+data Row { unit: Int, shift: Shift, call: Int, wrap: Int }
+
+// Each row wraps at a minute of its own, since the spec doesn't say which of two tied wraps to
+// show. turnarounds.tests has the ties.
+fn rows_of(unit: Int, shifts: [Shift]) -> List<Row> {
+  List.filled_by(shifts.size, at => {
+    shift = shifts[at]
+    Row {
+      unit,
+      shift,
+      call: shift.start * 60,
+      wrap: (shift.start + shift.length) * 60 + unit * 3 + at,
+    }
+  })
+}
+
+fn Row.crew(self) -> Text {
+  if @shift.is_in_capitals { @shift.who.name.upper_ascii() } else { @shift.who.name }
+}
+
+fn written(minute: Int) -> Text {
+  "2027-01-0{7 + minute / 1440} {(minute / 60 % 24).zero_pad(2)}:{(minute % 60).zero_pad(2)}"
+}
+
+fn shown(minute: Int) -> Text {
+  "{if minute < 1440 { "Thu" } else { "Fri" }} {written(minute)}"
+}
+
+fn span(minutes: Int) -> Text {
+  if minutes < 0 { "-{span(-minutes)}" } else { "{minutes / 60}h{(minutes % 60).zero_pad(2)}" }
+}
+
+pub fn csv_of(unit: Int, shifts: [Shift]) -> Text {
+  lines = rows_of(unit, shifts).map(row => {
+    "{row.crew()},{row.shift.from.name},{written(row.call)},{written(row.wrap)},{row.shift.to.name}\n"
+  })
+
+  "crew,location,call,wrap,wrap_location\n{lines.join("")}"
+}
+
+// Each unit's last good sheet, and whether that's tonight's.
+pub data Office { sheets: [List<Row>?; 3] = [none, none, none], is_fresh: [Bool; 3] = [false; 3] }
+
+pub fn Office.rebuild(edit self, unit: Int, shifts: [Shift], has_finished: Bool) {
+  @is_fresh[unit] = has_finished
+  if has_finished { @sheets[unit] = rows_of(unit, shifts) }
+}
+
+data Check { title: Text, line: Text, is_listed: Bool }
+
+fn Office.check(self, rows: [Row], at: Int) -> Check? {
+  next = rows[at]
+  var earlier = List<Row>()
+  for index, row in rows {
+    if row.shift.who == next.shift.who and (row.call, index) < (next.call, at) { earlier.push(row) }
+  }
+
+  last = try earlier.max_by(row => row.wrap)
+  travel = travel_minutes(last.shift.to, next.shift.from)
+  rest = next.call - last.wrap - (travel else 0)
+  var notes = List<Text>()
+  if last.wrap > next.call { notes.push("calls overlap") }
+  if travel is none {
+    notes.push("no travel time from {last.shift.to.name} to {next.shift.from.name}")
+  }
+
+  if (earlier + [next]).any(row => not @is_fresh[row.unit]) { notes.push("rests on stale times") }
+
+  figures = if travel is some(minutes) {
+    "{span(minutes)} {span(rest)}"
+  } else {
+    "? at most {span(rest)}"
+  }
+
+  times = "{shown(last.wrap)} {unit_names[last.unit]} {shown(next.call)} {unit_names[next.unit]}"
+  is_shared = rows.any(row => row.shift.who == next.shift.who and row.unit != next.unit)
+  Check {
+    title: if rest < 600 { short } else if travel is none { undecided } else { enough },
+    line: "{next.crew()} {times} {figures} {notes.join("; ")}".trim(),
+    is_listed: rest < 600 or travel is none or is_shared,
+  }
+}
+
+const short = "SHORT TURNAROUNDS"
+const undecided = "UNDECIDED TURNAROUNDS"
+const enough = "SHARED CREW WITH ENOUGH REST"
+
+// The lines below the title and the header of the one section that starts like this, single-spaced.
+fn lines_under(report: Str, title: Str) -> List<Text> {
+  sections = report.split_text("\n\n").filter(section => section.starts_with(title))
+  expect sections.size <= 1
+  section = sections.first() else return []
+  section.lines()[2..].map(line => line.words().list().join(" "))
+}
+
+// Checks a night's report, and returns the exit code that the night should have had.
+pub fn Office.expect_report(self, report: Str) -> Int {
+  var rows = List<Row>()
+  for unit, name in unit_names {
+    own = @sheets[unit] else []
+    rows.extend(own)
+    status = if @is_fresh[unit] {
+      "fresh"
+    } else if @sheets[unit] is none {
+      "NO SHEET"
+    } else {
+      "STALE"
+    }
+
+    expect report.count("\nUNIT {name}: {status}") == 1
+    expect report.contains("CHASE BEFORE PRINTING: {name} ") == not @is_fresh[unit]
+    expect lines_under(report, "UNIT {name}:") == own.map(row => {
+      moved = if row.shift.to == row.shift.from { "" } else { " to {row.shift.to.name}" }
+      "{row.crew()} {shown(row.call)} {shown(row.wrap)} {row.shift.from.name}{moved}"
+    })
+  }
+
+  checks = List.filled_by(rows.size, at => @check(rows, at)).filter_map(check => check)
+  for title in [short, undecided, enough] {
+    listed = checks.filter(check => check.title == title and check.is_listed)
+    expect lines_under(report, title).sorted() == listed.map(check => check.line).sorted()
+  }
+
+  fresh = @is_fresh.count(it => it)
+  shorts = checks.count(check => check.title == short)
+  unknowns = checks.count(check => check.title == undecided)
+  expect report.contains("\n{fresh} of 3 units fresh; {checks.size} turnaround")
+  expect report.contains(
+    " checked, {shorts} short, {unknowns} undecided.\nThe minimum rest is 10h00,"
+  )
+  if fresh == 3 and shorts + unknowns == 0 { 0 } else { 1 }
+}
