@@ -1,6 +1,7 @@
 // Each unit's last good sheet, which is kept for a night on which its rebuild fails.
 import io
 import json { Json }
+import unicode
 import zone { Zone }
 import ./names { Name }
 import ./sheets { Sheet }
@@ -11,7 +12,8 @@ KeptSheet is Json { is_saved = true }
 
 pub type Previous = found(Sheet) | never_built | unreadable(Text)
 
-fn file_of(unit: Name, folder: Path) -> Path { "{folder}/{unit.key}.json" }
+// This isn't `unit.key`, or a change in how names are matched would lose sheets that are on disk.
+fn file_of(unit: Name, folder: Path) -> Path { "{folder}/{unicode.name_key(unit.typed)}.json" }
 
 pub fn keep(unit: Name, sheet: Sheet, folder: Path) {
   claim if succeeds { io.save returned _ }

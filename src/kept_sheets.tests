@@ -39,3 +39,10 @@ test "units whose names are alike, or look like paths, don't share a file" {
       and found.built_at == Moment.epoch() + 1h * at
   }
 }
+
+test "a sheet that was kept under a name with a curly apostrophe is still found" {
+  io.make_folders("sheets")
+  kept = `{"built_at": "2027-01-07T21:00:00Z", "csv": "crew,location,call,wrap"}`
+  io.save("sheets/director’s unit.json", kept)
+  expect previous(unit("Director’s Unit"), "sheets", Zone.new_utc()) is :found(_)
+}

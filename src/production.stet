@@ -56,7 +56,7 @@ fn read_units(listed: [UnitSettings], folder: Path) -> List<Unit> {
     }
 
     // The unit's sheet is kept in a file that's named after it.
-    if name.key.contains("/") or name.key.chars.any(char => char.is_unsafe_to_print()) {
+    if name.typed.contains("/") or name.typed.chars.any(char => char.is_unsafe_to_print()) {
       fail BadSettings { reason: "a unit's name can't have a slash or a control character" }
     }
 

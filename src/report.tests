@@ -126,3 +126,19 @@ test "each call is printed once under its own unit, even if it's repeated" (
     expect lines[2..].map(line => line.cut(' ').0) == crew.map(who => who.name)
   }
 }
+
+test "a name that was pasted or autocorrected on one sheet doesn't hide a short night" {
+  typed = each(
+    "Ann O\u{2019}Neil-Lee",
+    "Ann O'Neil\u{2011}Lee",
+    "Ann O'Neil-Lee\u{200b}",
+    "\u{200e}Ann \u{feff} O'Ne\u{ad}il-Lee",
+  )
+  main = sheet("Ann O'Neil-Lee,Studio,2027-01-07 08:00,2027-01-07 23:00,")
+  second = sheet("{typed},Studio,2027-01-08 06:00,2027-01-08 19:00,")
+  report = report_of([
+    UnitSheet { name: "Main", standing: :fresh(main) },
+    UnitSheet { name: "Second", standing: :fresh(second) },
+  ])
+  expect report.contains("1 turnaround checked, 1 short")
+}
