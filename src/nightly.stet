@@ -61,6 +61,10 @@ spec fn are_kept_if_fresh(units: [UnitSheet], production: Production) -> Bool {
 
 pub fn run(production: Production, builder: Setting?, out: Path) -> Night {
   claim before io.save(_, _) { rebuild.rebuild_all returned _ }
+  claim before io.save(_, _) {
+    every at in 0..production.units.size { rebuild.has_exited(at) }
+  }
+
   claim never uses files except [files.read, io.make_folders, io.lock, io.save, exec.start]
   claim if succeeds { save_report returned _ }
   claim if succeeds {
