@@ -86,6 +86,22 @@ test "a unit that has never been built is reported without a sheet" {
   })
 }
 
+test "an undecided turnaround is something to chase, though nothing is short" {
+  with_film(() => {
+    night = run_night(prints(late_call.replace("Quarry", "Beach")))
+    expect night.exit_code == 1 and night.stdout.ends_with("0 short, 1 undecided\n")
+    expect saved_report().contains("UNDECIDED TURNAROUNDS")
+  })
+}
+
+test "a report or a sheet that can't be saved has its own exit code, on a night that's all clear" {
+  (in_the_way, exit_code) = each(("report.txt", 2), ("sheets/second.json", 3))
+  with_film(() => {
+    write_file("film/out/{in_the_way}/x", "")
+    expect run_night(prints(late_call)).exit_code == exit_code
+  })
+}
+
 test "nothing is run with bad settings" {
   with_film(() => {
     write_file("film/production.json", settings.replace("UTC", "Mars"))

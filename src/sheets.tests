@@ -45,6 +45,16 @@ test "one bad row spoils the sheet" {
   expect refusal("{header}{good}\n{bad.text}\n") == "line 3: {bad.reason}"
 }
 
+test "a row that the CSV reader can't take spoils the sheet too" {
+  bad = each("Bo,Studio,2027-01-08 07:00", "Bo,Lee,Studio,2027-01-08 07:00,2027-01-08 19:00", `"Bo`)
+  good = "Ann,Studio,2027-01-08 07:00,2027-01-08 19:00"
+  expect refusal("{header}{good}\n{bad}\n{good}\n") != "accepted"
+}
+
+test "two columns with one name are refused, since either could be the one that's meant" {
+  expect refusal("crew,location,call,wrap,Wrap\n") != "accepted"
+}
+
 test "a time that the clocks show twice is an early call or a late wrap" {
   call = calls_in("{header}Ann,Studio,2027-10-31 01:10,2027-10-31 01:20")[0]
   expect call.wrap - call.start == 70m
