@@ -45,23 +45,54 @@ to exit with 0 after printing CSV with the columns `crew`, `location`, `call` an
 **out/** gets report.txt, and each unit's last good sheet in sheets/.
 
 ## What's proved
-- Each turnaround runs from that person's latest earlier wrap on any unit, and is judged short
-  exactly when that wrap plus the travel leaves less than the minimum rest. It's never judged
-  enough without a travel time. Every call that starts after another of theirs gets a turnaround.
-- Anyone with two different calls that overlap, or that are closer than the minimum rest, has a
-  short turnaround.
-- Every call on a fresh or stale sheet goes into those checks, under its own unit. A turnaround is
-  marked if its call, or any earlier call of that person's, is on a stale sheet.
-- A rebuild gives a sheet only if its builder is seen to exit by itself with 0. A unit is merged as
-  fresh exactly when its rebuild gave a sheet, and no other sheet is ever kept.
-- Nothing is saved until the step that runs the builders has returned.
+The proofs run from what std/children reports of each builder to the text that's handed to the disk.
+They take the settings and each sheet's calls as they were read, and names as they were matched.
+
+**Turnarounds**
+- Each runs from that person's latest earlier wrap on any unit. Its travel is the listed time from
+  that wrap's location to the call's, and its rest is what's left after that.
+- It's short exactly when that rest is below the minimum. Otherwise it's enough if the travel time
+  is known, and undecided if not. Of wraps at the same time, the one with the worst verdict counts.
+- Every call that starts after another of theirs gets one. Anyone with two different calls that
+  overlap, or that are closer than the minimum rest, has a short one.
+- The calls that are checked are just those on the fresh and stale sheets, each under its own unit.
+- A turnaround is marked if its call, or any earlier call of that person's, is on a stale sheet.
+  It's never marked unless one of their calls that starts no later is on one.
+
+**Rebuilds**
+- Every unit's builder is started, for its own schedule and with its own time limit, before any is
+  waited for.
+- A unit is fresh only if its own builder exited by itself with 0, and its sheet is then all that
+  this builder printed. No other sheet is ever kept under that unit's name.
+- A unit that failed gets the sheet that was read from its own file, as stale. If that file holds
+  what an earlier night saved, and that's still a valid sheet, it's that sheet, with its old date.
+- Nothing is saved until every builder has been seen to exit. That none was missed is checked on
+  every run, and the program would panic if one were.
+
+**The report**
+- What's saved is the report of tonight's merge. It has one section for each unit, with one row for
+  each of that unit's calls and no others. The title says fresh, STALE or NO SHEET as the unit is,
+  and the heading names each stale unit.
+- Every short or undecided turnaround has a row under that title, and so does every other one of a
+  person who's on two units. Nothing else is listed there. A row has the turnaround's own times,
+  travel and rest, and says "rests on stale times" exactly when it's marked.
+- These proofs stop at a table's cells. Laying those out, and writing dates and times of day, is
+  only tested.
+
+**The exit code** of a `merge` that saves its report is 3 if a fresh sheet couldn't be kept.
+Otherwise it's 0 exactly when every sheet is fresh and no turnaround is short or undecided, and 1 if
+not. If the night's work fails or doesn't start, it's 2.
 
 ## What's only tested
-- Running the builders: that they run at once, are stopped in time, have their output kept apart,
-  and have all exited by the end of that step.
-- That a good build is accepted, and that a failed unit gets its own previous sheet, as stale.
+One test runs the whole command for several nights, with builders that crash, hang and garble, and
+compares each saved report and exit code with a slow model's. These have only tests:
+- The real children: the command that's run, and that they're stopped in time and leave nothing
+  running.
+- That a good build always ends up as a fresh sheet. Only the last step, from a clean exit and valid
+  output to a sheet, is proved.
 - Reading the settings, schedules and sheets, and the built-in builder.
-- Matching names, looking up travel times, and changes of the clocks.
-- The printed report, including that each call appears once under its own unit, and that the flags
-  and stale marks are shown. The log and the exit codes.
+- Matching names, and changes of the clocks.
+- That no call gets two turnarounds, and which of two tied wraps with the same verdict is shown.
+- The report's layout, column headings, other notes and summary line, and the log.
+- Where the files go, and that no two units share one.
 - Two runs at once, and a kill, a power cut or a disk fault during one.

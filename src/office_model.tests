@@ -75,7 +75,8 @@ fn span(minutes: Int) -> Text {
 
 pub fn csv_of(unit: Int, shifts: [Shift]) -> Text {
   lines = rows_of(unit, shifts).map(row => {
-    "{row.crew()},{row.shift.from.name},{written(row.call)},{written(row.wrap)},{row.shift.to.name}\n"
+    times = "{written(row.call)},{written(row.wrap)}"
+    "{row.crew()},{row.shift.from.name},{times},{row.shift.to.name}\n"
   })
 
   "crew,location,call,wrap,wrap_location\n{lines.join("")}"
