@@ -81,7 +81,8 @@ They take the settings and each sheet's calls as they were read, and names as th
 
 **The exit code** of a `merge` that saves its report is 3 if a fresh sheet couldn't be kept.
 Otherwise it's 0 exactly when every sheet is fresh and no turnaround is short or undecided, and 1 if
-not. If the night's work fails or doesn't start, it's 2.
+not. It's 2 only if the settings can't be read or the night's work fails. That a night works at all
+is only tested.
 
 ## What's only tested
 One test runs the whole command for several nights, with builders that crash, hang and garble, and

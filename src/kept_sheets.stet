@@ -29,6 +29,10 @@ pub fn keep(unit: Name, sheet: Sheet, folder: Path) {
 pub fn previous(unit: Name, folder: Path, time_zone: Zone) -> Previous {
   claim before io.read(path, _) { path == file_of(unit, folder) }
   claim if result is :found(_) { io.read returned _ }
+  claim io.read called
+  claim if result is :never_built {
+    any io.read(_, _) failed error { error.reason is :missing }
+  }
 
   // If the file holds what `keep` saved, that's the sheet, with the time that it was first built.
   claim every io.read(_, _) returned contents {

@@ -33,6 +33,10 @@ fn merge(folder: Path, builder_program: Setting?) -> u8 {
   // These are the README's exit codes, so they're written out.
   claim nightly.run.calls.size <= 1
   claim result == 2 or nightly.run returned _
+  claim if result == 2 {
+    io.read_text failed _ or Production.parse failed _ or nightly.run failed _
+  }
+
   claim every nightly.run(_, _, _) returned night {
     if not night.kept_every_sheet {
       result == 3
@@ -71,6 +75,7 @@ fn build(schedule: Path) -> u8 {
 }
 
 fn main() -> u8 {
+  claim cli.read<Options> called
   claim every merge(_, _) returned code { result == code }
   claim after cli.read<Options>(_, _, _, _, _) returned options {
     if options.command is :merge(_, _) { merge returned _ }

@@ -10,6 +10,7 @@ pub fn Travel.new() -> Travel { Travel { routes: Map() } }
 
 // Returns false, and changes nothing, if the time in this direction is already settled.
 pub fn Travel.add(edit self, from: Name, to: Name, minutes: Minutes) -> Bool {
+  claim result == (from.key != to.key and not (old @routes).has((from.key, to.key)))
   claim if result { @minutes(from, to) == minutes } else { identical(self, old self) }
 
   if from.key == to.key or @routes.has((from.key, to.key)) { return false }
