@@ -146,13 +146,38 @@ test "two runs at once take turns, so the slower can't bring back an older sheet
   })
 }
 
+const unreadable_second = """
+  sheets/second.json": the system reported an error
+  Its calls aren't known.\n
+  """
+
+test "a disk that fails to read a kept sheet costs a failed unit that night's sheet only" {
+  with_film(() => {
+    _ = run_night(prints(late_call))
+    faults = "error(child_end, 2), error(Fs.read, 3, failed(other))"
+    expect simulate(replay: faults, () => run_night(prints(early_call))).exit_code == 1
+    expect saved_report().ends_with(unreadable_second)
+
+    _ = run_night(Script { code: 1 })
+    expect saved_report().contains("UNIT Second: STALE") and saved_report().contains("07:45")
+  })
+}
+
 test "after a kill, a power cut or a disk fault, there's a whole report and a sheet to fall back on" {
   with_film(() => {
     expect run_night(prints(late_call)).exit_code == 0
     Exec.register("builder", prints(main_sheet), ["./film/main.csv"])
     Exec.register("builder", prints(early_call), ["./film/second.csv"])
     night = simulate(() => run_command(merge_command))
-    expect saved_report().ends_with("Quarry\n")
+
+    // It takes two faults to leave a unit with no sheet: its builder's, and one in reading its
+    // file.
+    if saved_report().contains("UNIT Second: NO SHEET") {
+      expect saved_report().ends_with(unreadable_second)
+    } else {
+      expect saved_report().ends_with("Quarry\n")
+    }
+
     if night.stdout.contains("2 of 2") { expect saved_report().contains("07:44") }
 
     Exec.register("broken", Script { code: 1 })
