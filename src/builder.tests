@@ -1,4 +1,8 @@
+import zone { Zone }
 import ./rows { Unreadable }
+import ./sheets { Call, Sheet }
+import ./travel { Travel }
+import ./turnarounds { Booking, RestRules, Turnaround }
 
 const header = "day,scene,location,start,end,crew\n"
 
@@ -26,4 +30,29 @@ expect build_sheet("{header}14,3,Studio,2027-01-08 22:00,2027-01-08 02:00,Ann") 
 
 expect build_sheet("{header}14,3,Studio,2027-01-08 08:00,2027-01-08 09:00, ; ") fails Unreadable {
   reason: "line 2: crew is blank",
+}
+
+fn name(text: Str) -> Name { Name.parse(text) else panic("a blank name") }
+
+fn calls_for(scenes: Str) -> List<Call> {
+  Sheet.parse(build_sheet("{header}{scenes}"), Moment.epoch(), Zone.new_utc()).calls
+}
+
+// The minimum rest is 11 hours, and the quarry is 45 minutes from the studio.
+fn short_turnarounds(calls: [Call]) -> List<Turnaround> {
+  var travel = Travel.new()
+  expect travel.add(name("Studio"), name("Quarry"), 45)
+  bookings = calls.map(call => Booking { unit: "Main", is_stale: false, call })
+  turnarounds.check(bookings, RestRules { minimum_rest: 660, travel })
+    .filter(turnaround => turnaround.verdict == :short)
+}
+
+test "someone who's in two places at once is flagged, and so is the night after the farther one" {
+  (one, other) = each(("Studio", "Quarry"), ("Quarry", "Studio"))
+  calls = calls_for("""
+    13,1,{one},2027-01-07 08:00,2027-01-07 20:00,Ann
+    13,2,{other},2027-01-07 08:00,2027-01-07 20:00,Ann
+    14,3,Studio,2027-01-08 07:00,2027-01-08 18:00,Ann
+    """)
+  expect short_turnarounds(calls).map(it => it.rest) == [0s - 12h - 45m, 10h + 15m]
 }
