@@ -56,3 +56,56 @@ test "someone who's in two places at once is flagged, and so is the night after 
     """)
   expect short_turnarounds(calls).map(it => it.rest) == [0s - 12h - 45m, 10h + 15m]
 }
+
+type Person = ann | bo
+type Place = studio | quarry
+type Day = first | second
+type Hour = Int where 0 <= it <= 12
+type Length = Int where 1 <= it <= 8
+data Planned { day: Day, place: Place, start: Hour, length: Length, who: Person }
+
+fn Planned.end(self) -> Int { @start + @length }
+
+fn Planned.row(self) -> Text {
+  times = "1970-01-01 {@start.zero_pad(2)}:00,1970-01-01 {@end().zero_pad(2)}:00"
+  "{@day.name},1,{@place.name},{times},{@who.name}\n"
+}
+
+fn at_hour(hour: Int) -> Moment { Moment.epoch() + 1h * hour }
+
+fn are_in_two_places(scenes: [Planned]) -> Bool {
+  scenes.any(
+    one => scenes.any(other => one.place != other.place and one.start <= other.start < one.end())
+  )
+}
+
+test "a sheet hides nothing in its schedule, and makes nothing up" (schedule: List<Planned>) {
+  all_calls = calls_for(schedule.map(scene => scene.row()).join(""))
+  for who in Person.all {
+    scenes = schedule.filter(scene => scene.who == who)
+    calls = all_calls.filter(call => call.crew.typed == who.name)
+
+    // They're on call for every scene, and each call starts and wraps with a scene.
+    for scene in scenes {
+      expect calls.any(
+        call => call.start <= at_hour(scene.start) and at_hour(scene.end()) <= call.wrap
+      )
+    }
+
+    starts = scenes.map(scene => (at_hour(scene.start), name(scene.place.name)))
+    ends = scenes.map(scene => (at_hour(scene.end()), name(scene.place.name)))
+    wraps = calls.map(call => (call.wrap, call.wrap_location))
+    expect calls.all(call => starts.has((call.start, call.location)))
+    expect wraps.all(wrap => ends.has(wrap))
+
+    // Their next turnaround may run from any place where they finish last.
+    latest = ends.map(end => end.0).max()
+    expect ends.all(end => end.0 != latest or wraps.has(end))
+
+    if are_in_two_places(scenes) {
+      expect short_turnarounds(calls).any(it => it.next.call.start < it.last.call.wrap)
+    } else {
+      expect calls.size == Day.all.count(day => scenes.any(scene => scene.day == day))
+    }
+  }
+}
