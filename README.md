@@ -35,8 +35,9 @@ It runs on Linux.
 
 **A schedule** is CSV with a row for each scene, and the columns `day`, `location`, `start`, `end`
 and `crew`, whose names are separated by `;`. Times are like `2027-01-08 06:30`. On each shooting
-`day`, a person is called for their first scene and wraps after their last. **Keep the day just shot
-in the schedule,** since only wraps that are on the sheets can be checked.
+`day`, a person is called for their first scene and wraps after their last. A scene that would
+put them in two places at once gets a call of its own, which is flagged. **Keep the day just shot in
+the schedule,** since only wraps that are on the sheets can be checked.
 
 **To use your own sheet builder,** add `--builder PROGRAM`. It's run with a schedule's path, and has
 to exit with 0 after printing CSV with the columns `crew`, `location`, `call` and `wrap`, and

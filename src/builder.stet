@@ -7,10 +7,16 @@ import ./rows { Row, read_rows }
 
 data Scene { day: Name, location: Name, start: LocalTime, end: LocalTime, crew: List<Name> }
 
-// The scenes that start and end one person's shooting day.
+// The scenes that start and end one person's call.
 data Shift { crew: Name, first: read Scene, last: read Scene }
 
 fn is_before(a: LocalTime, b: LocalTime) -> Bool { (a.date, a.time) < (b.date, b.time) }
+
+// Whether the person would have to be in two places at once. Scenes are added in order of their
+// starts, so any that's still running overlaps `last`, and is at its location.
+fn Shift.clashes_with(self, scene: Scene) -> Bool {
+  is_before(scene.start, @last.end) and scene.location.key != @last.location.key
+}
 
 fn read_scene(row: Row) -> Scene {
   start = row.local_time("start")
@@ -22,30 +28,36 @@ fn read_scene(row: Row) -> Scene {
   Scene { day: row.name("day"), location: row.name("location"), start, end, crew }
 }
 
-// On each shooting day, a person is called for their first scene and wraps after their last.
+// On each shooting day, a person is called for their first scene and wraps after their last. A
+// scene that clashes gets a call of its own, so that the merge sees the overlap and flags it.
 pub fn build_sheet(schedule: Str) -> Text {
   var scenes = read_rows(schedule, ["day", "location", "start", "end", "crew"], read_scene)
   scenes.sort_with((a, b) => is_before(a.start, b.start))
 
-  var shifts = Map<(Text, Text), Shift>()
+  var by_day_and_person = Map<(Text, Text), List<Shift>>()
   for scene in scenes {
     for crew in scene.crew {
-      alone = Shift { crew, first: scene, last: scene }
-      edit shift = shifts.get_or_insert((scene.day.key, crew.key), alone)
-      if is_before(shift.last.end, scene.end) { shift.last = scene }
+      edit shifts = by_day_and_person.get_or_insert((scene.day.key, crew.key), [])
+      if shifts.find_where(shift => not shift.clashes_with(scene)) is some(at) {
+        if is_before(shifts[at].last.end, scene.end) { shifts[at].last = scene }
+      } else {
+        shifts.push(Shift { crew, first: scene, last: scene })
+      }
     }
   }
 
   var sheet = csv.Writer.for_programs(',', line_ending: :lf)
   sheet.write_row(["crew", "location", "call", "wrap", "wrap_location"])
-  for _, shift in shifts {
-    sheet.write_row([
-      shift.crew.typed,
-      shift.first.location.typed,
-      clock_times.written(shift.first.start),
-      clock_times.written(shift.last.end),
-      shift.last.location.typed,
-    ])
+  for _, shifts in by_day_and_person {
+    for shift in shifts {
+      sheet.write_row([
+        shift.crew.typed,
+        shift.first.location.typed,
+        clock_times.written(shift.first.start),
+        clock_times.written(shift.last.end),
+        shift.last.location.typed,
+      ])
+    }
   }
 
   sheet.take_text()
