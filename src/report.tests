@@ -142,3 +142,21 @@ test "a name that was pasted or autocorrected on one sheet doesn't hide a short 
   ])
   expect report.contains("1 turnaround checked, 1 short")
 }
+
+test "nor does a name in Turkish capitals, or with another keyboard's apostrophe or spacing" {
+  (one, other) = each(
+    ("Ali Yılmaz", "ALI YILMAZ"),
+    ("Elif Kaya", "ELİF KAYA"),
+    ("Ann O'Neil", "Ann O´Neil"),
+    ("Ann O'Neil", "Ann O`Neil"),
+    ("J.J. Lee", "J. J. Lee"),
+    ("Bo Smith-Jones", "Bo Smith – Jones"),
+  )
+  main = sheet("{one},Studio,2027-01-07 08:00,2027-01-07 23:00,")
+  second = sheet("{other},Studio,2027-01-08 06:00,2027-01-08 19:00,")
+  report = report_of([
+    UnitSheet { name: "Main", standing: :fresh(main) },
+    UnitSheet { name: "Second", standing: :fresh(second) },
+  ])
+  expect report.contains("1 turnaround checked, 1 short")
+}
