@@ -1,0 +1,64 @@
+fn key(text: Str) -> Text? { Name.parse(text)?.key }
+
+fn chars_with(property: Str) -> List<Char> {
+  ranges = unicode.property_ranges(property) else panic("that's a Unicode property")
+  var chars = List<Char>()
+  for at in 0..ranges.size by 2 {
+    for code in ranges[at]..=ranges[at + 1] {
+      chars.push(Char.of(u32(code)) else panic("that's a character"))
+    }
+  }
+
+  chars
+}
+
+test "every letter in Unicode matches its own capital and small forms" {
+  for char in chars_with("Cased") {
+    name = "x{char}x"
+    expect (name, key(unicode.upper(name)), key(unicode.lower(name)))
+      == (name, key(name), key(name))
+  }
+}
+
+test "every dash, space and invisible character in Unicode is matched as one" {
+  (property, plain) =
+    each(("Dash", "a-b"), ("White_Space", "a b"), ("Default_Ignorable_Code_Point", "ab"))
+  for char in chars_with(property) { expect (char, key("a{char}b")) == (char, key(plain)) }
+}
+
+table Part   | ways: Str {
+  dotted_i   | "i|I|ı|İ|I\u{307}"
+  plain_e    | "e|E"
+  accented_e | "ë|Ë|e\u{308}|E\u{200d}\u{308}"
+  digit      | "1"
+  next_word  | " n|  N|\u{a0}n|\t\u{200b} n"
+  apostrophe | "'|’|‘|‛|´|`|′|ʼ|ʻ|ʹ|＇|' | ’ "
+  dash       | "-|–|−| - | — |- "
+  full_stop  | ".|. | ."
+  same_word  | "n|N"
+}
+
+// One part of a name, with a choice of how to type it and of what's pasted in after it.
+data Typed { part: Part, way: u8, extra: u8 }
+
+fn spelled(name: [Typed]) -> Text {
+  extras = ["", "", "\u{200e}", "\u{ad}", "\u{7f}"]
+  pieces = name.map(typed => {
+    ways = typed.part.ways.split('|').list()
+    "{ways[Int(typed.way) % ways.size]}{extras[Int(typed.extra) % extras.size]}"
+  })
+
+  "x{pieces.join("")}"
+}
+
+test "a name is the same however it's typed" (name: List<Typed>) {
+  plain = name.map(typed => Typed { part: typed.part, way: 0, extra: 0 })
+  expect key(spelled(name)) == key(spelled(plain))
+}
+
+test "changing a letter, an accent, a mark or where a word ends makes another name" {
+  ending = each("", "a", "1")
+  keys = Part.all.map(part => key("{spelled([Typed { part, way: 0, extra: 0 }])}{ending}"))
+  expect Set.of(keys + [key("x{ending}")]).size == Part.all.size + 1
+  expect key("Li Nan") != key("Lin An") and key("Stage 1 2") != key("Stage 12")
+}
