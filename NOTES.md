@@ -26,9 +26,10 @@
 6. The report is written only after every unit's rebuild has exited.
 
 ## Other rules
-- People, locations and units are matched by name, ignoring case, spacing, invisible characters and
-  the style of an apostrophe or a dash. Any other difference, even an accent, makes another name.
-  Two people with the same name need to be told apart on the sheets.
+- People, locations and units are matched by name, ignoring case (so i, ı, I and İ are one letter),
+  extra spaces, spaces beside punctuation, invisible characters and the style of an apostrophe or a
+  dash. Any other difference makes another name, even an accent or the space in De Souza. Two people
+  with the same name need to be told apart on the sheets.
 - A travel time that isn't listed is never guessed. The turnaround is short if it would be even with
   no travel, and otherwise it's listed as undecided. Staying at one location takes no time.
 - Calls that overlap, or a row that's repeated, give a negative rest, and are flagged. If several

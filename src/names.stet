@@ -13,28 +13,53 @@ fn single_spaced(text: Str) -> Text {
   spaced.words().list().join(" ")
 }
 
-// Undoes what pasting and autocorrect do to a name. Nobody could see why two such names differed,
-// and the person would be checked as two people.
-fn plainly_typed(name: Str) -> Text {
-  if name.bytes.is_ascii() { return name }
+// Keyboards and autocorrect have many ways to type these. Turkish pairs I with ı and İ with i, so
+// case can only be ignored if all four are one letter.
+fn plain_form(char: Char) -> Char {
+  match char {
+    '`' | '´' | '‘' | '’' | '‛' | '′' | 'ʹ' | 'ʻ' | 'ʼ' | '＇' => '\''
+    '−' | '⁻' | '₋' | '⁓' => '-'
+    'ı' => 'i'
+    else => if unicode.category(char) == :dash_punctuation { '-' } else { char }
+  }
+}
 
-  var plain = ""
-  for char in name.chars {
-    match char {
-      '\u{2018}' | '\u{2019}' | '\u{2bc}' => plain.push('\'')
-      '\u{2010}'..='\u{2014}' => plain.push('-')
-      else => if not unicode.is_default_ignorable(char) { plain.push_char(char) }
+fn is_invisible(char: Char) -> Bool {
+  unicode.is_default_ignorable(char) or unicode.category(char) == :control
+}
+
+const dot_above = '\u{307}'
+
+// Nobody would see why two names with one key differed, and the person would be checked as two.
+fn key_of(typed: Str) -> Text {
+  var key = "", previous: Char? = none, is_after_space = false
+  for folded in unicode.name_key(typed).chars {
+    char = plain_form(folded)
+    if char == ' ' {
+      is_after_space = true
+    } else if not is_invisible(char) and not (previous == 'i' and char == dot_above) {
+      // A space only counts between words: J. J. is J.J., but Li Nan isn't Lin An.
+      if is_after_space
+          and previous is some(last)
+          and not unicode.is_punctuation_or_symbol(last)
+          and not unicode.is_punctuation_or_symbol(char) {
+        key.push(' ')
+      }
+
+      key.push_char(char)
+      previous = char
+      is_after_space = false
     }
   }
 
-  single_spaced(plain)
+  unicode.nfc(key)
 }
 
 // Returns none for a blank name. Case, spacing, invisible characters and the style of an apostrophe
 // or a dash don't count toward the key.
 pub fn Name.parse(text: Str) -> Name? {
   typed = single_spaced(text)
-  key = unicode.name_key(plainly_typed(typed))
+  key = key_of(typed)
   if key.is_empty() { return none }
   Name { typed, key }
 }
