@@ -46,3 +46,15 @@ test "a sheet that was kept under a name with a curly apostrophe is still found"
   io.save("sheets/director’s unit.json", kept)
   expect previous(unit("Director’s Unit"), "sheets", Zone.new_utc()) is :found(_)
 }
+
+test "a unit keeps its last good sheet when its name is retyped, and when it's typed back" {
+  utc = Zone.new_utc()
+  io.make_folders("sheets")
+  names = ["Director's Unit", "Director’s Unit", "Director's Unit"]
+  for night, name in names[..2] {
+    built_at = Moment.epoch() + 24h * night
+    keep(unit(name), Sheet.parse("crew,location,call,wrap", built_at, utc), "sheets")
+    expect previous(unit(names[night + 1]), "sheets", utc) is :found(found)
+      and found.built_at == built_at
+  }
+}
