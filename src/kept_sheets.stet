@@ -15,6 +15,11 @@ pub type Previous = found(Sheet) | never_built | unreadable(Text)
 // This isn't `unit.key`, or a change in how names are matched would lose sheets that are on disk.
 fn file_of(unit: Name, folder: Path) -> Path { "{folder}/{unicode.name_key(unit.typed)}.json" }
 
+// A unit has one file, however its name is typed.
+claim every one: Name, other: Name, folder: Path {
+  if one.key == other.key { file_of(one, folder) == file_of(other, folder) }
+}
+
 pub fn keep(unit: Name, sheet: Sheet, folder: Path) {
   claim if succeeds { io.save returned _ }
   claim before io.save(path, contents, _) {
