@@ -12,12 +12,23 @@ KeptSheet is Json { is_saved = true }
 
 pub type Previous = found(Sheet) | never_built | unreadable(Text)
 
-// This isn't `unit.key`, or a change in how names are matched would lose sheets that are on disk.
-fn file_of(unit: Name, folder: Path) -> Path { "{folder}/{unicode.name_key(unit.typed)}.json" }
+// Careful: a change in how names are matched renames these, and has to look for the old ones too.
+fn file_of(unit: Name, folder: Path) -> Path { "{folder}/{unit.key}.json" }
 
 // A unit has one file, however its name is typed.
 claim every one: Name, other: Name, folder: Path {
   if one.key == other.key { file_of(one, folder) == file_of(other, folder) }
+}
+
+// Where earlier versions kept the sheet. It's read only until the unit has one in `file_of`.
+fn former_file_of(unit: Name, folder: Path) -> Path {
+  "{folder}/{unicode.name_key(unit.typed)}.json"
+}
+
+fn read_file(unit: Name, folder: Path) -> List<u8> {
+  io.read(file_of(unit, folder)) catch io.Error { reason: :missing, .. } {
+    io.read(former_file_of(unit, folder))
+  }
 }
 
 pub fn keep(unit: Name, sheet: Sheet, folder: Path) {
@@ -31,12 +42,20 @@ pub fn keep(unit: Name, sheet: Sheet, folder: Path) {
   io.save(file_of(unit, folder), json.encode(kept))
 }
 
+spec fn was_missing(file: Path) -> Bool {
+  any io.read(path, _) failed error { path == file and error.reason is :missing }
+}
+
 pub fn previous(unit: Name, folder: Path, time_zone: Zone) -> Previous {
-  claim before io.read(path, _) { path == file_of(unit, folder) }
+  claim before io.read(path, _) {
+    path == file_of(unit, folder)
+      or (path == former_file_of(unit, folder) and was_missing(file_of(unit, folder)))
+  }
+
   claim if result is :found(_) { io.read returned _ }
   claim io.read called
   claim if result is :never_built {
-    any io.read(_, _) failed error { error.reason is :missing }
+    was_missing(file_of(unit, folder)) and was_missing(former_file_of(unit, folder))
   }
 
   // If the file holds what `keep` saved, that's the sheet, with the time that it was first built.
@@ -49,7 +68,7 @@ pub fn previous(unit: Name, folder: Path, time_zone: Zone) -> Previous {
     }
   }
 
-  contents = io.read(file_of(unit, folder)) catch e {
+  contents = read_file(unit, folder) catch e {
     return if e.reason is :missing { :never_built } else { :unreadable("{e}") }
   }
 

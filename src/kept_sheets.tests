@@ -40,11 +40,16 @@ test "units whose names are alike, or look like paths, don't share a file" {
   }
 }
 
-test "a sheet that was kept under a name with a curly apostrophe is still found" {
+test "a sheet that this version or an earlier one kept is found, until a newer one is kept" {
+  utc = Zone.new_utc()
+  name = unit("Director’s Unit – Kadıköy")
+  file = each("director's unit-kadiköy.json", "director’s unit – kadıköy.json")
   io.make_folders("sheets")
-  kept = `{"built_at": "2027-01-07T21:00:00Z", "csv": "crew,location,call,wrap"}`
-  io.save("sheets/director’s unit.json", kept)
-  expect previous(unit("Director’s Unit"), "sheets", Zone.new_utc()) is :found(_)
+  io.save("sheets/{file}", `{"built_at": "1970-01-01T00:00:00Z", "csv": "crew,location,call,wrap"}`)
+  expect previous(name, "sheets", utc) is :found(first) and first.built_at == Moment.epoch()
+
+  keep(name, Sheet.parse("crew,location,call,wrap", Moment.epoch() + 24h, utc), "sheets")
+  expect previous(name, "sheets", utc) is :found(second) and second.built_at == Moment.epoch() + 24h
 }
 
 test "a unit keeps its last good sheet when its name is retyped, and when it's typed back" {
