@@ -146,6 +146,21 @@ test "two runs at once take turns, so the slower can't bring back an older sheet
   })
 }
 
+test "a run that waits for its turn doesn't bring back older settings" {
+  with_film(() => {
+    Exec.register("builder", Script { steps: [:stdout(header), :sleep(8s)] })
+    first = start_command(merge_command)
+    scenarios.wait(1s)
+    second = start_command(merge_command)
+    scenarios.wait(1s)
+
+    splinter = `[{"name": "Splinter", "schedule": "splinter.csv"}, {"name": "Main"`
+    write_file("film/production.json", settings.replace(`[{"name": "Main"`, splinter))
+    expect first.wait_for_exit(1m) == 0 and second.wait_for_exit(1m) == 0
+    expect saved_report().contains("UNIT Splinter: fresh")
+  })
+}
+
 const unreadable_second = """
   sheets/second.json": the system reported an error
   Its calls aren't known.\n
