@@ -5,6 +5,7 @@ import system
 import ./builder
 import ./nightly
 import ./production { Production }
+import ./rebuild
 import ./report
 
 // Rebuilds each unit's call sheet, merges the sheets, and flags short turnarounds.
@@ -51,6 +52,12 @@ fn merge(folder: Path, builder_program: Setting?) -> u8 {
   claim before nightly.run(film, program, _) {
     program == builder_program and last Production.parse returned parsed and identical(parsed, film)
   }
+
+  // Nothing is read, built or saved until it's this run's turn.
+  claim before io.read_text(_, _) { io.lock returned _ }
+  claim before io.read(_, _) { io.lock returned _ }
+  claim before rebuild.rebuild_all(_, _) { io.lock returned _ }
+  claim before io.save(_, _, _) { io.lock returned _ }
 
   settings_file: Path = "{folder}/production.json"
   settings = io.read_text(settings_file) catch e { return give_up("{e}") }
