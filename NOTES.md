@@ -42,4 +42,4 @@
   it was built. A unit with none that can be read is listed as NO SHEET.
 - Turnarounds with enough rest are listed only for people who are on more than one unit.
 - A unit's calls are listed in its builder's order.
-- Two runs on the same folder take turns.
+- Two runs on the same folder take turns. Each reads the settings when its turn comes.

@@ -67,6 +67,8 @@ They take the settings and each sheet's calls as they were read, and names as th
   this builder printed. No other sheet is ever kept under that unit's name.
 - A unit that failed gets the sheet that was read from its own file, as stale. If that file holds
   what an earlier night saved, and that's still a valid sheet, it's that sheet, with its old date.
+- A run takes the lock on out/ before it reads the settings, starts a builder or saves anything.
+  That it holds the lock to the end is only tested.
 - Nothing is saved until every builder has been seen to exit. That none was missed is checked on
   every run, and the program would panic if one were.
 
@@ -82,8 +84,8 @@ They take the settings and each sheet's calls as they were read, and names as th
 
 **The exit code** of a `merge` that saves its report is 3 if a fresh sheet couldn't be kept.
 Otherwise it's 0 exactly when every sheet is fresh and no turnaround is short or undecided, and 1 if
-not. It's 2 only if the settings can't be read or the night's work fails. That a night works at all
-is only tested.
+not. It's 2 only if out/ can't be locked, the settings can't be read or the night's work fails. That
+a night works at all is only tested.
 
 ## What's only tested
 One test runs the whole command for several nights, with builders that crash, hang and garble, and

@@ -30,12 +30,22 @@ fn give_up(message: Str) -> u8 {
   io.report(could_not_run, "callmerge: {system.unquoted_line(message)}")
 }
 
+// Runs take turns, or a slow one could replace newer sheets or settings with older ones.
+fn wait_for_turn(settings_file: Path, out: Path) -> io.Lock {
+  _ = io.open(settings_file)  // This fails first, so that a mistyped folder isn't created.
+  io.make_folders(out)
+  io.lock("{out}/")
+}
+
 fn merge(folder: Path, builder_program: Setting?) -> u8 {
   // These are the README's exit codes, so they're written out.
   claim nightly.run.calls.size <= 1
   claim result == 2 or nightly.run returned _
   claim if result == 2 {
-    io.read_text failed _ or Production.parse failed _ or nightly.run failed _
+    wait_for_turn failed _
+      or io.read_text failed _
+      or Production.parse failed _
+      or nightly.run failed _
   }
 
   claim every nightly.run(_, _, _) returned night {
@@ -60,12 +70,15 @@ fn merge(folder: Path, builder_program: Setting?) -> u8 {
   claim before io.save(_, _, _) { io.lock returned _ }
 
   settings_file: Path = "{folder}/production.json"
+  out: Path = "{folder}/out"
+  _turn = wait_for_turn(settings_file, out) catch e { return give_up("{e}") }
+
   settings = io.read_text(settings_file) catch e { return give_up("{e}") }
   film = Production.parse(settings, folder) catch e {
     return give_up("{settings_file}: {e.reason}")
   }
 
-  night = nightly.run(film, builder_program, "{folder}/out") catch e {
+  night = nightly.run(film, builder_program, out) catch e {
     return give_up("tonight's report wasn't saved: {e}")
   }
 

@@ -59,13 +59,14 @@ spec fn are_kept_if_fresh(units: [UnitSheet], production: Production) -> Bool {
   }
 }
 
+// The caller holds the lock on `out`.
 pub fn run(production: Production, builder: Setting?, out: Path) -> Night {
   claim before io.save(_, _) { rebuild.rebuild_all returned _ }
   claim before io.save(_, _) {
     every at in 0..production.units.size { rebuild.has_exited(at) }
   }
 
-  claim never uses files except [files.read, io.make_folders, io.lock, io.save, exec.start]
+  claim never uses files except [files.read, io.make_folders, io.save, exec.start]
   claim if succeeds { save_report returned _ }
   claim if succeeds {
     result.merged == merge.merge(result.merged.units, production.rules)
@@ -118,9 +119,6 @@ pub fn run(production: Production, builder: Setting?, out: Path) -> Night {
 
   sheets_folder = sheets_folder_in(out)
   io.make_folders(sheets_folder)
-
-  // Runs take turns, or a slow one could replace newer sheets with older ones.
-  _lock = io.lock("{out}/")
 
   rebuilds = rebuild.rebuild_all(production, builder)
   var units = List<UnitSheet>(), kept_every_sheet = true

@@ -26,6 +26,7 @@ expect_exit 0 "$PROGRAM" --help
 expect_text out usage
 expect_exit 2 "$PROGRAM" merge missing
 expect_text err 'no such file or folder'
+[ ! -e missing ] || { echo "a mistyped folder was created"; exit 1; }
 
 # The first night uses the built-in builder. Ann works on every unit, a day apart.
 units='good crash hang leftover flood garbage'
