@@ -52,7 +52,15 @@ pub fn previous(unit: Name, folder: Path, time_zone: Zone) -> Previous {
       or (path == former_file_of(unit, folder) and was_missing(file_of(unit, folder)))
   }
 
-  claim if result is :found(_) { io.read returned _ }
+  // A sheet is never made up, even for a file that's damaged.
+  claim if result is :found(sheet) {
+    any io.read(_, _) returned contents {
+      json.decode<KeptSheet>(contents) returns kept
+        and sheet.csv == kept.csv
+        and sheet.built_at == kept.built_at
+    }
+  }
+
   claim io.read called
   claim if result is :never_built {
     was_missing(file_of(unit, folder)) and was_missing(former_file_of(unit, folder))
