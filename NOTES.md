@@ -4,7 +4,8 @@
 1. **Where does the day before's wrap come from?** Only the merged sheets are checked, so a
    person's first call on them has no turnaround, and the report says so. To check overnight rest,
    a schedule has to hold the day just shot as well as the day to come. The report lists every day
-   that's on the sheets.
+   that's on the sheets. If the schedules hold only tomorrow, a night of seven hours passes with
+   exit code 0. The alternative is to take earlier wraps from the sheets that were kept before.
 2. **Is a move between units within one working day a turnaround?** The spec counts every "next
    call on any unit", so it is, and it's flagged if it's under the minimum rest. So is a short
    night between two calls on the same unit.
@@ -13,6 +14,18 @@
 4. **Which checks "involve a stale sheet"?** Those where the call, or any of that person's earlier
    calls, is on one. An earlier wrap counts even if it isn't the latest, since its stale time is
    what ruled it out.
+5. **Should names that are nearly alike get a warning?** Zoë and Zoe, Νίκος and ΝΙΚΟΣ, De Souza and
+   DeSouza, or Ann Lee and Ann Lee (focus) are two people, so a short night between them passes with
+   exit code 0. The alternatives are a list of near matches in the report, or a crew list in the
+   settings that every name has to be on.
+6. **Should a likely slip in a schedule or a sheet be refused?** These are taken as written, and each
+   can hide a short night. Refusing them would also refuse some input that's meant.
+   - Two days' scenes with the same `day` become one call, even one of 34 hours. Is there a longest
+     working day?
+   - Names in `crew` that are separated by commas or line breaks are one person.
+   - A column headed `Wrap Location` is ignored like any other unknown one, so the travel is
+     measured from where the person started.
+   - A header with no rows is a fresh sheet with no calls, and replaces the last good one.
 
 ## Rules that must always hold
 1. A turnaround is flagged exactly when the time from the person's latest wrap on any unit, less
@@ -38,6 +51,8 @@
   later wrap, and one that they skip makes the sheet invalid.
 - A rebuild also fails if its builder prints an invalid sheet, even in one row, or exits while a
   process that it started is still running. A header with no rows is a valid sheet with no calls.
+- The built-in builder refuses a whole schedule for one row with a blank in a column that it needs,
+  or with an end that isn't after its start as written, even on the night that the clocks go back.
 - A stale sheet is the unit's last good one, however old, with its own dates. The report says when
   it was built. A unit with none that can be read is listed as NO SHEET.
 - Turnarounds with enough rest are listed only for people who are on more than one unit.

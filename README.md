@@ -98,5 +98,6 @@ compares each saved report and exit code with a slow model's. These have only te
 - Matching names, and changes of the clocks.
 - That no call gets two turnarounds, and which of two tied wraps with the same verdict is shown.
 - The report's layout, column headings, other notes and summary line, and the log.
-- Where the files go, and that no two units share one.
+- Where the files go, and that no two units share one. That a unit keeps its file when its name is
+  retyped is proved.
 - Two runs at once, and a kill, a power cut or a disk fault during one.
