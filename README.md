@@ -67,6 +67,7 @@ They take the settings and each sheet's calls as they were read, and names as th
   this builder printed. No other sheet is ever kept under that unit's name.
 - A unit that failed gets the sheet that was read from its own file, as stale. If that file holds
   what an earlier night saved, and that's still a valid sheet, it's that sheet, with its old date.
+- Two ways of typing a unit's name that match lead to the same file.
 - A run takes the lock on out/ before it reads the settings, starts a builder or saves anything.
   That it holds the lock to the end is only tested.
 - Nothing is saved until every builder has been seen to exit. That none was missed is checked on
@@ -98,6 +99,5 @@ compares each saved report and exit code with a slow model's. These have only te
 - Matching names, and changes of the clocks.
 - That no call gets two turnarounds, and which of two tied wraps with the same verdict is shown.
 - The report's layout, column headings, other notes and summary line, and the log.
-- Where the files go, and that no two units share one. That a unit keeps its file when its name is
-  retyped is proved.
+- Where the files go, and that no two units share one.
 - Two runs at once, and a kill, a power cut or a disk fault during one.
