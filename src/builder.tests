@@ -111,3 +111,18 @@ test "a sheet hides nothing in its schedule, and makes nothing up" (schedule: Li
     }
   }
 }
+
+const long_day = "13,1,Studio,2027-01-07 08:00,2027-01-07 23:00"
+
+test "crew on separate lines are separate people, so a short night is flagged" {
+  calls = calls_for("""
+    {long_day},"Ann Lee\nBo Okafor;\r\nCy Marsh"
+    14,2,Quarry,2027-01-08 06:00,2027-01-08 12:00,Ann Lee
+    """)
+  expect calls.map(call => call.crew.typed) == ["Ann Lee", "Bo Okafor", "Cy Marsh", "Ann Lee"]
+  expect short_turnarounds(calls).map(it => it.rest) == [6h + 15m]
+}
+
+expect build_sheet("{header}{long_day},\"Ann Lee, Bo Okafor\"") fails Unreadable {
+  reason: "line 2: crew has a comma: use a semicolon between names",
+}

@@ -1,0 +1,37 @@
+#!/bin/sh
+# Merges schedules as an office might type them, with the built-in builder as a real child.
+set -eu
+
+# Merges the rows of Main's schedule and of Second's, and checks the exit code and the summary.
+expect_night() {
+  rm -rf film
+  mkdir film
+  cat > film/production.json <<'END'
+{"time_zone": "Europe/London", "minimum_rest_minutes": 660,
+ "units": [{"name": "Main", "schedule": "main.csv"}, {"name": "Second", "schedule": "second.csv"}],
+ "travel": [{"from": "Studio", "to": "Quarry", "minutes": 45}]}
+END
+  printf 'day,location,start,end,crew\n%b\n' "$1" > film/main.csv
+  printf 'day,location,start,end,crew\n%b\n' "$2" > film/second.csv
+  code=0
+  "$PROGRAM" merge film > out 2> err || code=$?
+  if [ "$code" != "$3" ] || [ "$(cat out)" != "$4" ]; then
+    echo "expected exit code $3 and '$4', but got $code and '$(cat out)': $(cat err)"
+    exit 1
+  fi
+}
+
+expect_text() {
+  grep -qF -- "$2" "$1" || { echo "expected '$2' in $1, but got: $(cat "$1")"; exit 1; }
+}
+
+late='13,Studio,2027-01-07 08:00,2027-01-07 23:00'
+early='14,Quarry,2027-01-08 06:00,2027-01-08 12:00'
+
+expect_night "$late"',"Ann Lee\nBo Okafor;\r\nCy Marsh"' \
+  "$early,Ann Lee\n14,Quarry,2027-01-08 10:45,2027-01-08 12:00,Cy Marsh" \
+  1 '2 of 2 units fresh; 2 turnarounds checked, 1 short, 0 undecided'
+
+expect_night "$late"',"Ann Lee, Bo Okafor"' "$early,Ann Lee" \
+  1 '1 of 2 units fresh; 0 turnarounds checked, 0 short, 0 undecided'
+expect_text err 'main.csv: line 2: crew has a comma: use a semicolon'
