@@ -126,3 +126,32 @@ test "crew on separate lines are separate people, so a short night is flagged" {
 expect build_sheet("{header}{long_day},\"Ann Lee, Bo Okafor\"") fails Unreadable {
   reason: "line 2: crew has a comma: use a semicolon between names",
 }
+
+// What may be typed after a name in a crew cell. Word and Excel have line breaks of their own.
+table Gap             | text: Str {
+  semicolon           | ";"
+  spaced_semicolon    | " ; "
+  line_feed           | "\n"
+  return_and_feed     | "\r\n"
+  carriage_return     | "\r"
+  semicolon_and_lines | ";\n\n"
+  vertical_tab        | "\u{b}"
+  form_feed           | "\u{c}"
+  next_line           | "\u{85}"
+  line_separator      | "\u{2028}"
+  paragraph_separator | "\u{2029}"
+  comma               | ", "
+}
+
+test "everyone in a crew cell gets a call of their own, unless a comma has it refused" (
+  gaps: List<Gap>,
+) {
+  crew = List.filled_by(gaps.size + 1, at => "Grip No {at}")
+  cell = List.filled_by(gaps.size, at => "{crew[at]}{gaps[at].text}").join("") + crew[gaps.size]
+  scene = "{long_day},\"{cell}\""
+  if gaps.has(:comma) {
+    expect calls_for(scene) fails Unreadable { .. }
+  } else {
+    expect calls_for(scene).map(call => call.crew.typed) == crew
+  }
+}
