@@ -22,7 +22,6 @@
    can hide a short night. Refusing them would also refuse some input that's meant.
    - Two days' scenes with the same `day` become one call, even one of 34 hours. Is there a longest
      working day?
-   - Names in `crew` that are separated by commas or line breaks are one person.
    - A column headed `Wrap Location` is ignored like any other unknown one, so the travel is
      measured from where the person started.
    - A header with no rows is a fresh sheet with no calls, and replaces the last good one.

@@ -34,14 +34,18 @@ It runs on Linux.
 - `max_sheet_bytes` (64 MiB by default), at which a runaway builder is stopped.
 
 **A schedule** is CSV with a row for each scene, and the columns `day`, `location`, `start`, `end`
-and `crew`, whose names are separated by `;`. Times are like `2027-01-08 06:30`. On each shooting
-`day`, a person is called for their first scene and wraps after their last. A scene that would
-put them in two places at once gets a call of its own, which is flagged. **Keep the day just shot in
-the schedule,** since only wraps that are on the sheets can be checked.
+and `crew`. Times are like `2027-01-08 06:30`. On each shooting `day`, a person is called for their
+first scene and wraps after their last. A scene that would put them in two places at once gets a
+call of its own, which is flagged. **Keep the day just shot in the schedule,** since only wraps that
+are on the sheets can be checked.
+- Names in `crew` are separated by `;` or a line break. A schedule with a comma (`,`) in a crew cell
+  is refused, since "Ann, Bo" can't be told from "Lee, Ann". Nothing else separates names, so
+  "Ann & Bo" and "Ann / Bo" are each one person, and a name that's broken over two lines is two.
 
 **To use your own sheet builder,** add `--builder PROGRAM`. It's run with a schedule's path, and has
 to exit with 0 after printing CSV with the columns `crew`, `location`, `call` and `wrap`, and
-`wrap_location` if people move.
+`wrap_location` if people move. Each row is one person, even if the name has a comma or a line
+break.
 
 **out/** gets report.txt, and each unit's last good sheet in sheets/.
 

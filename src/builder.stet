@@ -1,5 +1,6 @@
 // The built-in sheet builder, which turns a unit's schedule of scenes into its call sheet.
 import csv
+import unicode
 import zone { LocalTime }
 import ./clock_times
 import ./names { Name }
@@ -18,13 +19,30 @@ fn Shift.clashes_with(self, scene: Scene) -> Bool {
   is_before(scene.start, @last.end) and scene.location.key != @last.location.key
 }
 
+// A semicolon, or any of Unicode's line breaks.
+fn separates_names(char: Char) -> Bool {
+  char is ';' | '\n' | '\u{b}' | '\u{c}' | '\r' | '\u{85}' | '\u{2028}' | '\u{2029}'
+}
+
+fn read_crew(row: Row) -> List<Name> {
+  cell = row.cell("crew")
+
+  // "Lee, Ann" is one person and "Ann, Bo" is two, and a wrong guess would hide someone's call.
+  if cell.has(',') {
+    fail row.refuse("crew has a comma: use a semicolon between names")
+  }
+
+  crew = unicode.split_where(cell, separates_names).filter_map(name => Name.parse(name))
+  if crew.is_empty() { fail row.refuse("crew is blank") }
+  crew
+}
+
 fn read_scene(row: Row) -> Scene {
   start = row.local_time("start")
   end = row.local_time("end")
   if not is_before(start, end) { fail row.refuse("end isn't after start") }
 
-  crew = row.cell("crew").split(';').filter_map(name => Name.parse(name))
-  if crew.is_empty() { fail row.refuse("crew is blank") }
+  crew = read_crew(row)
   Scene { day: row.name("day"), location: row.name("location"), start, end, crew }
 }
 

@@ -9,16 +9,16 @@ const header = "day,scene,location,start,end,crew\n"
 test "a day's call runs from the first scene to the end of the last, and a clash gets its own" {
   scenes = """
     15,9,Studio,2027-01-09 14:00,2027-01-09 15:00,Ann
-    14,7,Quarry,2027-01-08 22:00,2027-01-09 02:00,"ann; Cho, Bo;"
+    14,7,"Quarry, top",2027-01-08 22:00,2027-01-09 02:00,"ann; Bo Cho;"
     14,3,Studio,2027-01-08 16:00,2027-01-08 19:00,Ann
     14,8,Barn,2027-01-08 23:00,2027-01-08 23:30,Ann
-    14,6,Quarry,2027-01-08 23:30,2027-01-08 23:45,Ann
+    14,6,"Quarry, top",2027-01-08 23:30,2027-01-08 23:45,Ann
     """
   expect build_sheet("{header}{scenes}").lines() == [
     "crew,location,call,wrap,wrap_location",
-    "Ann,Studio,2027-01-08 16:00,2027-01-09 02:00,Quarry",
+    `Ann,Studio,2027-01-08 16:00,2027-01-09 02:00,"Quarry, top"`,
     "Ann,Barn,2027-01-08 23:00,2027-01-08 23:30,Barn",
-    `"Cho, Bo",Quarry,2027-01-08 22:00,2027-01-09 02:00,Quarry`,
+    `Bo Cho,"Quarry, top",2027-01-08 22:00,2027-01-09 02:00,"Quarry, top"`,
     "Ann,Studio,2027-01-09 14:00,2027-01-09 15:00,Studio",
   ]
 }
