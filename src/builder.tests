@@ -155,3 +155,25 @@ test "everyone in a crew cell gets a call of their own, unless a comma has it re
     expect calls_for(scene).map(call => call.crew.typed) == crew
   }
 }
+
+test "a day number that's left unchanged is refused, and doesn't make two days one call" {
+  copied = "{long_day},Ann Lee\n13,2,Studio,2027-01-08 06:00,2027-01-08 18:00,Ann Lee"
+  expect calls_for(copied) fails Unreadable {
+    reason: "day 13 runs for more than 24 hours, from 2027-01-07 08:00 to 2027-01-08 18:00",
+  }
+}
+
+// The clocks in London go back on 2027-10-31, which makes no difference to the times as written.
+test "a day may run for just 24 hours as written, whoever is in its scenes" {
+  (date, next) = each(("2027-01-07", "2027-01-08"), ("2027-10-30", "2027-10-31"))
+  morning = "13,1,\"Studio, Stage 2\",{date} 08:00,{date} 12:00,Ann Lee\n"
+  night = "13,2,Quarry,{date} 22:00,{next} 08:00,Bo Okafor\n"
+  expect build_sheet("{header}{morning}{night}").lines()[1..] == [
+    "Ann Lee,\"Studio, Stage 2\",{date} 08:00,{date} 12:00,\"Studio, Stage 2\"",
+    "Bo Okafor,Quarry,{date} 22:00,{next} 08:00,Quarry",
+  ]
+
+  expect build_sheet("{header}{night.replace("08:00", "08:01")}{morning}") fails Unreadable {
+    reason: "day 13 runs for more than 24 hours, from {date} 08:00 to {next} 08:01",
+  }
+}

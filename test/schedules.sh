@@ -35,3 +35,7 @@ expect_night "$late"',"Ann Lee\nBo Okafor;\r\nCy Marsh"' \
 expect_night "$late"',"Ann Lee, Bo Okafor"' "$early,Ann Lee" \
   1 '1 of 2 units fresh; 0 turnarounds checked, 0 short, 0 undecided'
 expect_text err 'main.csv: line 2: crew has a comma: use a semicolon'
+
+expect_night "$late,Ann Lee\n13,Studio,2027-01-08 06:00,2027-01-08 18:00,Ann Lee" "$early,Di Novak" \
+  1 '1 of 2 units fresh; 0 turnarounds checked, 0 short, 0 undecided'
+expect_text err 'main.csv: day 13 runs for more than 24 hours'
