@@ -9,7 +9,15 @@ import ./rows { Row, read_rows }
 data Scene { day: Name, location: Name, start: LocalTime, end: LocalTime, crew: List<Name> }
 
 // The scenes that start and end one person's call.
-data Shift { crew: Name, first: read Scene, last: read Scene }
+type Shift { crew: Name, first: read Scene, last: read Scene }
+  // Whatever the schedule says, nobody gets a call of more than 24 hours.
+  claim is_within_24_hours(@first.start, @last.end)
+
+// As written: it ends no later than the same time on the next date.
+spec fn is_within_24_hours(start: LocalTime, end: LocalTime) -> Bool {
+  days = end.date.day_number() - start.date.day_number()
+  days < 1 or (days == 1 and end.time.ms_since_midnight() <= start.time.ms_since_midnight())
+}
 
 fn is_before(a: LocalTime, b: LocalTime) -> Bool { (a.date, a.time) < (b.date, b.time) }
 

@@ -177,3 +177,39 @@ test "a day may run for just 24 hours as written, whoever is in its scenes" {
     reason: "day 13 runs for more than 24 hours, from {date} 08:00 to {next} 08:01",
   }
 }
+
+type LateHour = Int where 0 <= it <= 30
+type LongLength = Int where 1 <= it <= 26
+data Loose { day: Day, is_in_capitals: Bool, start: LateHour, length: LongLength, who: Person }
+
+// The hours run from the last evening of a year.
+fn on_the_clock(hour: Int) -> Text {
+  dates = ["2026-12-31", "2027-01-01", "2027-01-02", "2027-01-03"]
+  "{dates[(hour + 20) / 24]} {((hour + 20) % 24).zero_pad(2)}:00"
+}
+
+fn Loose.row(self) -> Text {
+  day = if @is_in_capitals { @day.name.upper_ascii() } else { @day.name }
+  "{day},1,Studio,{on_the_clock(@start)},{on_the_clock(@start + @length)},{@who.name}\n"
+}
+
+test "no call is over 24 hours, and a schedule is refused only for a day that is" (
+  schedule: List<Loose>,
+) {
+  long_days = schedule
+    .filter(
+      one => schedule.any(
+        other => one.day == other.day and other.start + other.length - one.start > 24
+      )
+    )
+    .map(scene => scene.day.name)
+  calls = calls_for(schedule.map(scene => scene.row()).join("")) catch e {
+    expect long_days.any(
+      day => e.reason.lower_ascii().starts_with("day {day} runs for more than 24 hours")
+    )
+    return
+  }
+
+  expect calls.all(call => call.wrap - call.start <= 24h)
+  expect long_days.is_empty()
+}
