@@ -20,8 +20,6 @@
    settings that every name has to be on.
 6. **Should a likely slip in a schedule or a sheet be refused?** These are taken as written, and each
    can hide a short night. Refusing them would also refuse some input that's meant.
-   - Two days' scenes with the same `day` become one call, even one of 34 hours. Is there a longest
-     working day?
    - A column headed `Wrap Location` is ignored like any other unknown one, so the travel is
      measured from where the person started.
    - A header with no rows is a fresh sheet with no calls, and replaces the last good one.
@@ -36,6 +34,7 @@
    builder printed is merged or kept, and it keeps its previous sheet.
 5. A check that involves a stale sheet is still made, and is marked as resting on stale times.
 6. The report is written only after every unit's rebuild has exited.
+7. A schedule that the built-in builder accepts never gives a call of more than 24 hours, as written.
 
 ## Other rules
 - People, locations and units are matched by name, ignoring case (so i, ı, I and İ are one letter),

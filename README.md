@@ -41,6 +41,10 @@ are on the sheets can be checked.
 - Names in `crew` are separated by `;` or a line break. A schedule with a comma (`,`) in a crew cell
   is refused, since "Ann, Bo" can't be told from "Lee, Ann". Nothing else separates names, so
   "Ann & Bo" and "Ann / Bo" are each one person, and a name that's broken over two lines is two.
+- A schedule is refused if one `day`'s scenes, whoever is in them, run for more than 24 hours from
+  the earliest start to the latest end. That's as written, whatever the clocks do, and exactly 24 is
+  allowed. Two days with one number that fit in 24 hours still become one call, and the night
+  between them isn't checked. Another builder's calls may be of any length.
 
 **To use your own sheet builder,** add `--builder PROGRAM`. It's run with a schedule's path, and has
 to exit with 0 after printing CSV with the columns `crew`, `location`, `call` and `wrap`, and
@@ -63,6 +67,10 @@ They take the settings and each sheet's calls as they were read, and names as th
 - The calls that are checked are just those on the fresh and stale sheets, each under its own unit.
 - A turnaround is marked if its call, or any earlier call of that person's, is on a stale sheet.
   It's never marked unless one of their calls that starts no later is on one.
+
+**The built-in builder** never gives a call of more than 24 hours, as written. Its check on the
+length of a day refuses exactly the schedules that have a longer one. Reading the scenes and writing
+the calls as CSV is only tested.
 
 **Rebuilds**
 - Every unit's builder is started, for its own schedule and with its own time limit, before any is
@@ -99,7 +107,7 @@ compares each saved report and exit code with a slow model's. These have only te
   running.
 - That a good build always ends up as a fresh sheet. Only the last step, from a clean exit and valid
   output to a sheet, is proved.
-- Reading the settings, schedules and sheets, and the built-in builder.
+- Reading the settings, schedules and sheets, and the rest of the built-in builder.
 - Matching names, and changes of the clocks.
 - That no call gets two turnarounds, and which of two tied wraps with the same verdict is shown.
 - The report's layout, column headings, other notes and summary line, and the log.
