@@ -160,3 +160,20 @@ test "nor does a name in Turkish capitals, or with another keyboard's apostrophe
   ])
   expect report.contains("1 turnaround checked, 1 short")
 }
+
+test "a name that's spelled two ways stays two people, and the office is told" {
+  main = sheet("Zoë Ng,Studio,2027-01-07 08:00,2027-01-07 23:00,")
+  second = sheet("Zoe Ng,Quarry,2027-01-08 06:00,2027-01-08 12:00,")
+  report = report_of([
+    UnitSheet { name: "Main", standing: :fresh(main) },
+    UnitSheet { name: "Second", standing: :stale(second, :timed_out) },
+  ])
+  expect report.cut_text("\n\n").0 == """
+    DAILY CALL REPORT, merged Thu 2027-01-07 21:00
+    1 of 2 units fresh; 0 turnarounds checked, 0 short, 0 undecided; 2 names to check.
+    The minimum rest is 11h00, after travel.
+    A person's first call on these sheets has no wrap to be checked against.
+    CHASE BEFORE PRINTING: Second is stale.
+    CHECK NAMES: Zoë Ng / Zoe Ng may be one person.
+    """
+}

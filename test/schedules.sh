@@ -39,3 +39,17 @@ expect_text err 'main.csv: line 2: crew has a comma: use a semicolon'
 expect_night "$late,Ann Lee\n13,Studio,2027-01-08 06:00,2027-01-08 18:00,Ann Lee" "$early,Di Novak" \
   1 '1 of 2 units fresh; 0 turnarounds checked, 0 short, 0 undecided'
 expect_text err 'main.csv: day 13 runs for more than 24 hours'
+
+expect_night "$late,Zoë Ng; Al De Souza; Pat O'Neil; Pat ONeil" \
+  "$early,Zoe Ng; Al DeSouza; Al de-Souza\n15,Quarry,2027-01-09 06:00,2027-01-09 12:00,ZOE NG" \
+  1 '2 of 2 units fresh; 1 turnaround checked, 0 short, 0 undecided; 7 names to check'
+cat > expected <<'END'
+CHECK NAMES: Zoë Ng / Zoe Ng may be one person.
+CHECK NAMES: Al De Souza / Al DeSouza / Al de-Souza may be one person.
+CHECK NAMES: Pat O'Neil / Pat ONeil may be one person.
+END
+grep 'CHECK NAMES' film/out/report.txt | diff expected -
+
+expect_night '13,Studio,2027-01-07 08:00,2027-01-07 18:15,Zoë Ng; Ann Lee; Driver 1' \
+  "$early,ZOË NG; Anne Lee; Driver 2" \
+  0 '2 of 2 units fresh; 1 turnaround checked, 0 short, 0 undecided'
