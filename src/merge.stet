@@ -1,5 +1,6 @@
 // Chooses the sheet that stands for each unit tonight, and checks the crew across all of them.
 import ./kept_sheets { Previous }
+import ./names
 import ./rebuild { Failure, Outcome }
 import ./sheets { Call, Sheet }
 import ./turnarounds { Booking, RestRules, Turnaround }
@@ -88,6 +89,13 @@ pub fn merge(units: [UnitSheet], rules: RestRules) -> Merged {
   claim every one in units {
     every other in units {
       if one.name != other.name and are_competing(one, other, rules) { not result.is_all_clear() }
+    }
+  }
+
+  // Nor is it while two names on the sheets look alike, on one unit or on two.
+  claim every one in all_bookings(units) {
+    every other in all_bookings(units) {
+      if names.look_alike(one.call.crew, other.call.crew) { not result.is_all_clear() }
     }
   }
 

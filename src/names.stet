@@ -72,3 +72,29 @@ test "case, spacing and the way that an accent was typed don't make another name
 expect Name.parse(" Zoë  Lee")?.typed == "Zoë Lee"
 expect Name.parse(" \u{a0}") is none
 expect Name.parse("\u{200b}") is none
+
+// A mark on another script's letter may be a vowel, or make another letter, as in й and が.
+fn takes_accents(char: Char) -> Bool { unicode.script(char) is :latin | :greek }
+
+// What's left of a key without its spaces, its punctuation and the accents on its Latin and Greek
+// letters.
+pub fn bare_key(key: Str) -> Text {
+  var joined = ""
+  for char in key.chars {
+    if char != ' ' and not unicode.is_punctuation_or_symbol(char) { joined.push_char(char) }
+  }
+
+  var bare = "", drops_marks = false
+  for char in unicode.nfd(joined).chars {
+    is_mark = unicode.category(char) == :nonspacing_mark
+    if not is_mark { drops_marks = takes_accents(char) }
+    if not (is_mark and drops_marks) { bare.push_char(char) }
+  }
+
+  bare
+}
+
+// They're two people, but may be one whose name is spelled two ways.
+pub spec fn look_alike(one: Name, other: Name) -> Bool {
+  one.key != other.key and bare_key(one.key) == bare_key(other.key)
+}

@@ -62,3 +62,53 @@ test "changing a letter, an accent, a mark or where a word ends makes another na
   expect Set.of(keys + [key("x{ending}")]).size == Part.all.size + 1
   expect key("Li Nan") != key("Lin An") and key("Stage 1 2") != key("Stage 12")
 }
+
+fn bare(text: Str) -> Text { bare_key(key(text) else panic("a blank name")) }
+
+test "names look alike without spaces, punctuation, and accents on Latin or Greek letters" {
+  (one, other) = each(
+    ("Zoë Ng", "ZOE NG"),
+    ("Al De Souza", "Al de-Souza"),
+    ("Li Nan", "Lin An"),
+    ("Pat O´Neil", "Pat ONeil"),
+    ("J.J. Lee", "JJ Lee*"),
+    ("Lee, Ann", "Lee Ann"),
+    ("Nguyễn Thị", "Nguyen Thi"),
+    ("Çağrı Şahin", "CAGRI SAHIN"),
+    ("Νίκος", "ΝΙΚΟΣ"),
+    ("Zoë Йорк", "Zoe Йорк"),
+    ("山田 太郎", "山田・太郎"),
+  )
+  expect key(one) != key(other) and bare(one) == bare(other)
+}
+
+test "names with any other difference don't look alike" {
+  (one, other) = each(
+    ("Søren", "Soren"),
+    ("Łukasz", "Lukasz"),
+    ("Müller", "Mueller"),
+    ("Ann Lee", "Anne Lee"),
+    ("Ann Lee", "Lee, Ann"),
+    ("Ann Lee", "Ann Lee (focus)"),
+    ("Driver 1", "Driver 2"),
+    ("Zoe Йорк", "Zoe Иорк"),
+    ("かとう", "がとう"),
+    ("कमल", "कुमल"),
+    ("สดา", "สุดา"),
+  )
+  expect bare(one) != bare(other)
+}
+
+test "every accented Latin or Greek letter in Unicode looks like its plain one" {
+  iota_subscript = "\u{345}"  // Its capital is the letter Ι, and so it's matched as one.
+  for char in chars_with(each("Latin", "Greek")) {
+    parts = unicode.nfd("{char}")
+    if unicode.is_letter(char) and not parts.contains(iota_subscript) {
+      expect (char, bare("x{char}x")) == (char, bare("x{parts.char_list()[0]}x"))
+    }
+  }
+}
+
+test "no punctuation in Unicode keeps two names from looking alike" {
+  for char in chars_with("P") { expect (char, bare("a{char}b")) == (char, bare("ab")) }
+}

@@ -13,7 +13,7 @@ pub const model_settings = `
 
 const unit_names = ["Main", "Second", "Splinter"]
 
-pub type Person = ann | bo
+pub type Person = ann | bo | b_o  // The last two names look alike.
 pub type Place = studio | quarry | beach
 
 table travel_minutes(from: Place, to: Place) -> Int? {
@@ -137,6 +137,21 @@ fn lines_under(report: Str, title: Str) -> List<Text> {
   section.lines()[2..].map(line => line.words().list().join(" "))
 }
 
+// Checks the warning about names, and returns how many names it should have.
+fn expect_names_to_check(report: Str, rows: [Row]) -> Int {
+  firsts = [Person.bo, Person.b_o].filter_map(who => rows.find_where(row => row.shift.who == who))
+  [one, other] = firsts.sorted() else {
+    expect not report.contains("CHECK NAMES")
+    return 0
+  }
+
+  expect report.count("CHECK NAMES") == 1
+  expect report.contains(
+    "\nCHECK NAMES: {rows[one].crew()} / {rows[other].crew()} may be one person.\n\n{short}\n"
+  )
+  2
+}
+
 // Checks a night's report, and returns the exit code that the night should have had.
 pub fn Office.expect_report(self, report: Str) -> Int {
   var rows = List<Row>()
@@ -169,8 +184,11 @@ pub fn Office.expect_report(self, report: Str) -> Int {
   shorts = checks.count(check => check.title == short)
   unknowns = checks.count(check => check.title == undecided)
   expect report.contains("\n{fresh} of 3 units fresh; {checks.size} turnaround")
+
+  to_check = expect_names_to_check(report, rows)
+  ending = "undecided{if to_check > 0 { "; {to_check} names to check" } else { "" }}"
   expect report.contains(
-    " checked, {shorts} short, {unknowns} undecided.\nThe minimum rest is 10h00,"
+    " checked, {shorts} short, {unknowns} {ending}.\nThe minimum rest is 10h00,"
   )
-  if fresh == 3 and shorts + unknowns == 0 { 0 } else { 1 }
+  if fresh == 3 and shorts + unknowns + to_check == 0 { 0 } else { 1 }
 }
