@@ -14,11 +14,7 @@
 4. **Which checks "involve a stale sheet"?** Those where the call, or any of that person's earlier
    calls, is on one. An earlier wrap counts even if it isn't the latest, since its stale time is
    what ruled it out.
-5. **Should names that are nearly alike get a warning?** Zoë and Zoe, Νίκος and ΝΙΚΟΣ, De Souza and
-   DeSouza, or Ann Lee and Ann Lee (focus) are two people, so a short night between them passes with
-   exit code 0. The alternatives are a list of near matches in the report, or a crew list in the
-   settings that every name has to be on.
-6. **Should a likely slip in a schedule or a sheet be refused?** These are taken as written, and each
+5. **Should a likely slip in a schedule or a sheet be refused?** These are taken as written, and each
    can hide a short night. Refusing them would also refuse some input that's meant.
    - A column headed `Wrap Location` is ignored like any other unknown one, so the travel is
      measured from where the person started.
@@ -35,12 +31,18 @@
 5. A check that involves a stale sheet is still made, and is marked as resting on stale times.
 6. The report is written only after every unit's rebuild has exited.
 7. A schedule that the built-in builder accepts never gives a call of more than 24 hours, as written.
+8. Crew names that look alike never pass with exit code 0, and the warning never changes a call or a
+   turnaround.
 
 ## Other rules
 - People, locations and units are matched by name, ignoring case (so i, ı, I and İ are one letter),
   extra spaces, spaces beside punctuation, invisible characters and the style of an apostrophe or a
   dash. Any other difference makes another name, even an accent or the space in De Souza. Two people
   with the same name need to be told apart on the sheets.
+- Symbols, such as + and ~, count as punctuation, both in matching names and in finding those that
+  look alike. A Greek iota subscript is matched as the letter ι, and so isn't an accent.
+- Each name to check is shown once, as it's first typed in the units' lists. The names on a line,
+  and the lines, come in that order.
 - A travel time that isn't listed is never guessed. The turnaround is short if it would be even with
   no travel, and otherwise it's listed as undecided. Staying at one location takes no time.
 - Calls that overlap, or a row that's repeated, give a negative rest, and are flagged. If several

@@ -21,10 +21,20 @@ It runs on Linux.
 
 | Exit code | Meaning |
 |-|-|
-| 0 | Every sheet is fresh, and no turnaround is short or undecided |
+| 0 | Every sheet is fresh, no turnaround is short or undecided, and no names look alike |
 | 1 | The report has something to chase |
 | 2 | It couldn't run, or couldn't save the report. Any report that's there may be an old one |
 | 3 | The report is saved, but a fresh sheet couldn't be kept for later nights |
+
+**Crew names that look alike** stay two people, so the night between them isn't checked. The office
+is told at the end of the report's heading, and the summary counts the names:
+
+    CHECK NAMES: Zoë Ng / Zoe Ng may be one person.
+
+Two different names on the merged sheets, stale ones too, look alike if they'd match without spaces,
+punctuation, and accents on Latin or Greek letters. Any other difference gets no warning, such as ø
+for o, a nickname, a typo or "Lee, Ann" for Ann Lee. If they really are two people, add something to
+one name, such as a role, since the warning can't be turned off.
 
 ## A production's folder
 **production.json** is like [the example's](example/production.json):
@@ -68,6 +78,14 @@ They take the settings and each sheet's calls as they were read, and names as th
 - A turnaround is marked if its call, or any earlier call of that person's, is on a stale sheet.
   It's never marked unless one of their calls that starts no later is on one.
 
+**Names that look alike**
+- Any two on the merged sheets are listed in one group, and the night is then not all clear. A group
+  has only names from those sheets that look alike, at least two, and none of them twice.
+- The report's heading ends with a warning for each group, and the groups have no effect on a call or
+  a turnaround.
+- Taking the spaces, punctuation and accents out of a name is only tested. So are a warning's words,
+  the order of the names and which way of typing each is shown.
+
 **The built-in builder** never gives a call of more than 24 hours, as written. Its check on the
 length of a day refuses exactly the schedules that have a longer one. Reading the scenes and writing
 the calls as CSV is only tested.
@@ -96,9 +114,9 @@ the calls as CSV is only tested.
   only tested.
 
 **The exit code** of a `merge` that saves its report is 3 if a fresh sheet couldn't be kept.
-Otherwise it's 0 exactly when every sheet is fresh and no turnaround is short or undecided, and 1 if
-not. It's 2 only if out/ can't be locked, the settings can't be read or the night's work fails. That
-a night works at all is only tested.
+Otherwise it's 0 exactly when every sheet is fresh, no turnaround is short or undecided and no names
+look alike, and 1 if not. It's 2 only if out/ can't be locked, the settings can't be read or the
+night's work fails. That a night works at all is only tested.
 
 ## What's only tested
 One test runs the whole command for several nights, with builders that crash, hang and garble, and

@@ -1,6 +1,7 @@
 // Chooses the sheet that stands for each unit tonight, and checks the crew across all of them.
 import ./kept_sheets { Previous }
-import ./names
+import ./look_alikes
+import ./names { Name }
 import ./rebuild { Failure, Outcome }
 import ./sheets { Call, Sheet }
 import ./turnarounds { Booking, RestRules, Turnaround }
@@ -68,7 +69,11 @@ fn all_bookings(units: [UnitSheet]) -> List<Booking> {
     .map(call => Booking { unit: unit.name, is_stale: unit.standing is :stale(_, _), call }))
 }
 
-pub data Merged { units: List<UnitSheet>, turnarounds: List<Turnaround> }
+pub data Merged {
+  units: List<UnitSheet>,
+  turnarounds: List<Turnaround>,
+  look_alikes: List<List<Name>>,
+}
 
 // Someone who's called to `one` is also called to `other` before they can have had their rest.
 spec fn are_competing(one: UnitSheet, other: UnitSheet, rules: RestRules) -> Bool {
@@ -84,6 +89,7 @@ spec fn are_competing(one: UnitSheet, other: UnitSheet, rules: RestRules) -> Boo
 pub fn merge(units: [UnitSheet], rules: RestRules) -> Merged {
   claim result.units == units
   claim result.turnarounds == turnarounds.check(all_bookings(units), rules)
+  claim result.look_alikes == look_alikes.find(all_bookings(units))
 
   // The night is never all clear while two units have someone at once, or with too little between.
   claim every one in units {
@@ -109,11 +115,17 @@ pub fn merge(units: [UnitSheet], rules: RestRules) -> Merged {
     }
   }
 
-  Merged { units, turnarounds: turnarounds.check(all_bookings(units), rules) }
+  bookings = all_bookings(units)
+  Merged {
+    units,
+    turnarounds: turnarounds.check(bookings, rules),
+    look_alikes: look_alikes.find(bookings),
+  }
 }
 
 pub spec fn Merged.is_all_clear(self) -> Bool {
   (every unit in @units { unit.standing is :fresh(_) })
+    and @look_alikes.is_empty()
     and every it in @turnarounds { it.verdict is not :short and it.verdict is not :unknown }
 }
 
@@ -122,5 +134,6 @@ pub fn Merged.needs_attention(self) -> Bool {
   claim result == not @is_all_clear()
 
   @units.any(unit => unit.standing is not :fresh(_))
+    or not @look_alikes.is_empty()
     or @turnarounds.any(turnaround => turnaround.verdict != :enough)
 }

@@ -5,6 +5,7 @@ import printf
 import unicode
 import zone { Zone }
 import ./merge { Merged, UnitSheet }
+import ./names { Name }
 import ./production { Production }
 import ./sheets { Call }
 import ./turnarounds { Turnaround, Verdict }
@@ -203,7 +204,15 @@ pub fn summary(merged: Merged) -> Text {
   unknown = merged.turnarounds.count(turnaround => turnaround.verdict == :unknown)
   units = merged.units.size.with_noun("unit", "units")
   checked = merged.turnarounds.size.with_noun("turnaround", "turnarounds")
-  "{fresh} of {units} fresh; {checked} checked, {short.with_commas()} short, {unknown.with_commas()} undecided"
+  alike = merged.look_alikes.sum(group => group.size)
+  to_check = if alike == 0 { "" } else { "; {alike.with_commas()} names to check" }
+  "{fresh} of {units} fresh; {checked} checked, {short.with_commas()} short, {unknown.with_commas()} undecided{to_check}"
+}
+
+// It's a table of one cell, so that any control character is shown as it is in the units' lists.
+fn name_warning(group: [Name]) -> Text {
+  spellings = group.map(name => name.typed).join(" / ")
+  unicode.format_table([["CHECK NAMES: {spellings} may be one person."]], [])
 }
 
 fn heading(merged: Merged, production: Production, now: Moment) -> Text {
@@ -212,6 +221,8 @@ fn heading(merged: Merged, production: Production, now: Moment) -> Text {
       result.contains("CHASE BEFORE PRINTING: {unit.name} is stale.\n")
     }
   }
+
+  claim result.ends_with(merged.look_alikes.flat_map(group => name_warning(group).bytes))
 
   var text = """
     DAILY CALL REPORT, merged {clock(now, production.time_zone)}
@@ -227,6 +238,14 @@ fn heading(merged: Merged, production: Production, now: Moment) -> Text {
         text.add("CHASE BEFORE PRINTING: {unit.name} has no sheet, so no check counts its calls.\n")
       }
     }
+  }
+
+  spec start = text.bytes
+  for at, group in merged.look_alikes {
+    invariant text.bytes
+      == start + merged.look_alikes[..at].flat_map(done => name_warning(done).bytes)
+
+    text.add(name_warning(group))
   }
 
   text

@@ -177,3 +177,57 @@ test "a name that's spelled two ways stays two people, and the office is told" {
     CHECK NAMES: Zoë Ng / Zoe Ng may be one person.
     """
 }
+
+test "a name to check is shown as it is in its unit's list, and can't upset a terminal" {
+  report = main_report("""
+    \u{200e}Zoë Ng,Studio,2027-01-07 08:00,2027-01-07 23:00,
+    Zoe\u{1b} Ng,Studio,2027-01-08 06:00,2027-01-08 12:00,
+    """)
+  expect report.contains("\nCHECK NAMES: Zoë Ng / Zoe\u{fffd} Ng may be one person.\n\n")
+  expect report.contains("\nZoë Ng  ") and report.contains("\nZoe\u{fffd} Ng  ")
+}
+
+// Spellings with the same `person` match, and those with the same `family` look alike.
+table Spelling | typed: Str  | person: Int | family: Int {
+  zoe          | "Zoe Ng"    | 0           | 0
+  accented     | "Zoë Ng"    | 1           | 0
+  in_capitals  | "ZOË NG"    | 1           | 0
+  dashed       | "Zoe-Ng"    | 2           | 0
+  pat          | "Pat O'Day" | 3           | 1
+  curly        | "Pat O’Day" | 3           | 1
+  joined       | "Pat ODay"  | 4           | 1
+  slashed_o    | "Zøe Ng"    | 5           | 2
+}
+
+test "names that look alike are each listed once, in the order and the way that they're first typed" (
+  sheets_of: List<(List<Spelling>, Bool)>,
+) {
+  var units = List<UnitSheet>(), firsts = List<Spelling>()
+  for at, (crew, is_stale) in sheets_of {
+    built = sheet(crew.map(who => "{who.typed},Set,2027-01-08 07:00,2027-01-08 19:00,\n").join(""))
+    standing: merge.Standing = if is_stale { :stale(built, :timed_out) } else { :fresh(built) }
+    units.push(UnitSheet { name: "{at}", standing })
+    for who in crew {
+      if firsts.all(first => first.person != who.person) { firsts.push(who) }
+    }
+  }
+
+  var lines = List<Text>(), listed = 0
+  for first in firsts {
+    family = firsts.filter(who => who.family == first.family)
+    if family.size > 1 and family[0] == first {
+      lines.push("CHECK NAMES: {family.map(who => who.typed).join(" / ")} may be one person.")
+      listed += family.size
+    }
+  }
+
+  report = report_of(units)
+  top = report.cut_text("\n\n").0.lines()
+  expect report.count("CHECK NAMES") == lines.size
+    and top.last_items(lines.size).join("\n") == lines.join("\n")
+  expect top[1].ends_with(if listed == 0 { "undecided." } else { "; {listed} names to check." })
+
+  // Each person's first call has no turnaround, so they weren't checked as one.
+  expect merge.merge(units, film().rules).turnarounds.size
+    == units.sum(unit => unit.calls().size) - firsts.size
+}
