@@ -94,6 +94,24 @@ test "an undecided turnaround is something to chase, though nothing is short" {
   })
 }
 
+test "the travel is measured from the place under Wrap Location" {
+  with_film(() => {
+    moved = """
+      Crew,Location,Call,Wrap,Wrap Location
+      "Lee, Ann",Quarry,2027-01-07 08:00,2027-01-07 19:00,Studio
+      """
+    early = """
+      Crew,Location,Call,Wrap
+      "Lee, Ann",Quarry,2027-01-08 06:00,2027-01-08 12:00
+      """
+    Exec.register("builder", prints(moved), ["./film/main.csv"])
+    Exec.register("builder", prints(early), ["./film/second.csv"])
+    night = run_command(merge_command)
+    expect night.stdout == "2 of 2 units fresh; 1 turnaround checked, 1 short, 0 undecided\n"
+    expect night.exit_code == 1 and saved_report().contains("0h45    10h15\n")
+  })
+}
+
 test "a report or a sheet that can't be saved has its own exit code, on a night that's all clear" {
   (in_the_way, exit_code) = each(("report.txt", 2), ("sheets/second.json", 3))
   with_film(() => {

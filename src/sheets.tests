@@ -66,3 +66,11 @@ test "damaged output is read or refused, without a panic" (position: u16, new_by
   if new_byte is some(byte) { input[index] = byte } else { input.truncate(index) }
   _ = refusal(input.utf8_lossy())
 }
+
+test "a column that's headed Wrap Location says where people wrap" {
+  calls = calls_in("""
+    Crew,Location,Call,Wrap,Wrap Location
+    Ann,Quarry,2027-01-07 08:00,2027-01-07 19:00,Studio
+    """)
+  expect calls.map(call => call.wrap_location.typed) == ["Studio"]
+}
