@@ -16,8 +16,6 @@
    what ruled it out.
 5. **Should a likely slip in a schedule or a sheet be refused?** These are taken as written, and each
    can hide a short night. Refusing them would also refuse some input that's meant.
-   - A column headed `Wrap Location` is ignored like any other unknown one, so the travel is
-     measured from where the person started.
    - A header with no rows is a fresh sheet with no calls, and replaces the last good one.
 
 ## Rules that must always hold
@@ -53,6 +51,8 @@
   process that it started is still running. A header with no rows is a valid sheet with no calls.
 - The built-in builder refuses a whole schedule for one row with a blank in a column that it needs,
   or with an end that isn't after its start as written, even on the night that the clocks go back.
+- A heading that's repeated, apart from ASCII case and the spaces around it, makes a file invalid
+  even if its column isn't used. Blank headings may be repeated.
 - A stale sheet is the unit's last good one, however old, with its own dates. The report says when
   it was built. A unit with none that can be read is listed as NO SHEET.
 - Turnarounds with enough rest are listed only for people who are on more than one unit.

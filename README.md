@@ -61,6 +61,10 @@ to exit with 0 after printing CSV with the columns `crew`, `location`, `call` an
 `wrap_location` if people move. Each row is one person, even if the name has a comma or a line
 break.
 
+**Headings** in schedules and sheets match ignoring case, spaces, hyphens and underscores, so
+`Wrap Location` is `wrap_location`. Two headings for one of these columns make the file invalid. Any
+other column is ignored.
+
 **out/** gets report.txt, and each unit's last good sheet in sheets/.
 
 ## What's proved

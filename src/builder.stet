@@ -86,7 +86,7 @@ spec fn are_from_their_days(shifts: Map<(Text, Text), List<Shift>>, scenes: [Sce
 // On each shooting day, a person is called for their first scene and wraps after their last. A
 // scene that clashes gets a call of its own, so that the merge sees the overlap and flags it.
 pub fn build_sheet(schedule: Str) -> Text {
-  var scenes = read_rows(schedule, ["day", "location", "start", "end", "crew"], read_scene)
+  var scenes = read_rows(schedule, ["day", "location", "start", "end", "crew"], [], read_scene)
   scenes.sort_with((a, b) => is_before(a.start, b.start))
   refuse_long_days(scenes)
 

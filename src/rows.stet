@@ -25,14 +25,27 @@ pub fn Row.local_time(self, column: Str) -> zone.LocalTime {
   clock_times.parse(@cell(column)) else fail @refuse("{column} isn't like 2027-01-08 06:30")
 }
 
-// Converts each row, after checking that the header has the required columns.
+// Case, spaces, hyphens and underscores don't count in a heading.
+fn heading_key(heading: Str) -> Text? {
+  Name.parse(heading).map(name => name.key.replace(" ", "").replace("-", "").replace("_", ""))
+}
+
+// Other columns keep their headings, so that two of them aren't refused for being alike.
+fn column_under(heading: Str, used: [Str]) -> Text {
+  key = heading_key(heading)
+  if used.first_where(column => heading_key(column) == key) is some(column) { return column }
+  heading.trim().lower_ascii()
+}
+
+// Converts each row, after checking that the header has the required columns, and no column twice.
 pub fn read_rows<T: Owned>(
   text: Str,
   required: [Str],
+  optional: [Str],
   convert: fn(Row) -> T fails Unreadable,
 ) -> List<T> {
   var reader = csv.named_reader(text, ',') catch e { fail Unreadable { reason: "{e}" } }
-  reader.rename_columns(name => name.trim().lower_ascii()) catch e {
+  reader.rename_columns(heading => column_under(heading, required + optional)) catch e {
     fail Unreadable { reason: "{e}" }
   }
 

@@ -37,6 +37,11 @@ fn read_call(row: Row, time_zone: Zone) -> Call {
 pub fn Sheet.parse(text: Str, built_at: Moment, time_zone: Zone) -> Sheet {
   claim if succeeds { result.csv == text and result.built_at == built_at }
 
-  calls = read_rows(text, ["crew", "location", "call", "wrap"], row => read_call(row, time_zone))
+  calls = read_rows(
+    text,
+    ["crew", "location", "call", "wrap"],
+    ["wrap_location"],
+    row => read_call(row, time_zone),
+  )
   Sheet { built_at, csv: text, calls }
 }
