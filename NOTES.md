@@ -55,6 +55,8 @@
   even if its column isn't used. Blank headings may be repeated.
 - A stale sheet is the unit's last good one, however old, with its own dates. The report says when
   it was built. A unit with none that can be read is listed as NO SHEET.
+- A sheet that an earlier version kept with two headings for one column still serves as a stale one
+  (rule 4). It's read as it was then, with `wrap_location` and not `Wrap Location`.
 - Turnarounds with enough rest are listed only for people who are on more than one unit.
 - A unit's calls are listed in its builder's order.
 - Two runs on the same folder take turns. Each reads the settings when its turn comes.

@@ -81,6 +81,11 @@ pub fn previous(unit: Name, folder: Path, time_zone: Zone) -> Previous {
   }
 
   kept = json.decode<KeptSheet>(contents) catch e { return :unreadable("{e}") }
-  sheet = Sheet.parse(kept.csv, kept.built_at, time_zone) catch e { return :unreadable(e.reason) }
+  sheet = Sheet.parse(kept.csv, kept.built_at, time_zone) catch e {
+    // An earlier version may have kept one with two headings for a column. It's still the unit's
+    // last good sheet, so it's read as it was then.
+    Sheet.parse(kept.csv, kept.built_at, time_zone, :exact) catch _ { return :unreadable(e.reason) }
+  }
+
   :found(sheet)
 }

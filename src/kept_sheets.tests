@@ -63,3 +63,25 @@ test "a unit keeps its last good sheet when its name is retyped, and when it's t
       and found.built_at == built_at
   }
 }
+
+test "a sheet that an earlier version kept still opens if it has two headings for a column" {
+  text = """
+    crew,location,call,wrap,Wrap Location,wrap_location
+    Ann,Quarry,2027-01-07 08:00,2027-01-07 19:00,Farm,Studio
+    """
+  io.make_folders("sheets")
+  io.save("sheets/main.json", json.encode(KeptSheet { built_at: Moment.epoch(), csv: text }))
+  expect previous(unit("Main"), "sheets", Zone.new_utc()) is :found(found)
+    and found.calls.map(call => call.wrap_location.typed) == ["Studio"]
+}
+
+test "a kept sheet's Wrap Location is read as a fresh one's is" {
+  text = """
+    crew,location,call,wrap,Wrap Location
+    Ann,Quarry,2027-01-07 08:00,2027-01-07 19:00,Studio
+    """
+  io.make_folders("sheets")
+  io.save("sheets/main.json", json.encode(KeptSheet { built_at: Moment.epoch(), csv: text }))
+  expect previous(unit("Main"), "sheets", Zone.new_utc()) is :found(found)
+    and found.calls.map(call => call.wrap_location.typed) == ["Studio"]
+}

@@ -25,6 +25,9 @@ pub fn Row.local_time(self, column: Str) -> zone.LocalTime {
   clock_times.parse(@cell(column)) else fail @refuse("{column} isn't like 2027-01-08 06:30")
 }
 
+// Earlier versions matched headings exactly, apart from case and the spaces around them.
+pub type Headings = loose | exact
+
 // Case, spaces, hyphens and underscores don't count in a heading.
 fn heading_key(heading: Str) -> Text? {
   Name.parse(heading).map(name => name.key.replace(" ", "").replace("-", "").replace("_", ""))
@@ -43,9 +46,11 @@ pub fn read_rows<T: Owned>(
   required: [Str],
   optional: [Str],
   convert: fn(Row) -> T fails Unreadable,
+  headings: Headings = :loose,
 ) -> List<T> {
   var reader = csv.named_reader(text, ',') catch e { fail Unreadable { reason: "{e}" } }
-  reader.rename_columns(heading => column_under(heading, required + optional)) catch e {
+  loosely_matched = if headings is :loose { required + optional } else { [] }
+  reader.rename_columns(heading => column_under(heading, loosely_matched)) catch e {
     fail Unreadable { reason: "{e}" }
   }
 

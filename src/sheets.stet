@@ -2,7 +2,7 @@
 import zone { Zone }
 import ./clock_times
 import ./names { Name }
-import ./rows { Row, read_rows }
+import ./rows { Headings, Row, read_rows }
 
 // One person's stretch of work. They wrap somewhere else than they start if the unit moves.
 pub data Call { crew: Name, start: Moment, location: Name, wrap: Moment, wrap_location: Name }
@@ -34,7 +34,12 @@ fn read_call(row: Row, time_zone: Zone) -> Call {
 }
 
 // One bad row spoils the sheet, since leaving it out would drop somebody's call.
-pub fn Sheet.parse(text: Str, built_at: Moment, time_zone: Zone) -> Sheet {
+pub fn Sheet.parse(
+  text: Str,
+  built_at: Moment,
+  time_zone: Zone,
+  headings: Headings = :loose,
+) -> Sheet {
   claim if succeeds { result.csv == text and result.built_at == built_at }
 
   calls = read_rows(
@@ -42,6 +47,7 @@ pub fn Sheet.parse(text: Str, built_at: Moment, time_zone: Zone) -> Sheet {
     ["crew", "location", "call", "wrap"],
     ["wrap_location"],
     row => read_call(row, time_zone),
+    headings,
   )
   Sheet { built_at, csv: text, calls }
 }
