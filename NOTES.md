@@ -1,22 +1,7 @@
 # Notes
 
 ## Open questions about the spec
-1. **Where does the day before's wrap come from?** Only the merged sheets are checked, so a
-   person's first call on them has no turnaround, and the report says so. To check overnight rest,
-   a schedule has to hold the day just shot as well as the day to come. The report lists every day
-   that's on the sheets. If the schedules hold only tomorrow, a night of seven hours passes with
-   exit code 0. The alternative is to take earlier wraps from the sheets that were kept before.
-2. **Is a move between units within one working day a turnaround?** The spec counts every "next
-   call on any unit", so it is, and it's flagged if it's under the minimum rest. So is a short
-   night between two calls on the same unit.
-3. **What is "the sheet builder"?** The spec doesn't describe one. The program has a plain builder
-   of its own, and the office can name another that prints the same CSV.
-4. **Which checks "involve a stale sheet"?** Those where the call, or any of that person's earlier
-   calls, is on one. An earlier wrap counts even if it isn't the latest, since its stale time is
-   what ruled it out.
-5. **Should a likely slip in a schedule or a sheet be refused?** These are taken as written, and each
-   can hide a short night. Refusing them would also refuse some input that's meant.
-   - A header with no rows is a fresh sheet with no calls, and replaces the last good one.
+None.
 
 ## Rules that must always hold
 1. A turnaround is flagged exactly when the time from the person's latest wrap on any unit, less
@@ -33,6 +18,11 @@
    turnaround.
 
 ## Other rules
+- Only wraps on the merged sheets are checked, so a person's first call on them has no turnaround,
+  and the report says so. It lists every day that's on the sheets.
+- Every next call has a turnaround, even a move within one working day or a call on the same unit.
+- A check involves a stale sheet if the call, or any of that person's earlier calls, is on one. An
+  earlier wrap counts even if it isn't the latest, since its stale time is what ruled it out.
 - People, locations and units are matched by name, ignoring case (so i, ı, I and İ are one letter),
   extra spaces, spaces beside punctuation, invisible characters and the style of an apostrophe or a
   dash. Any other difference makes another name, even an accent or the space in De Souza. Two people
@@ -48,7 +38,9 @@
 - Rest is real elapsed time. A time that the clocks show twice is read as the earlier call or the
   later wrap, and one that they skip makes the sheet invalid.
 - A rebuild also fails if its builder prints an invalid sheet, even in one row, or exits while a
-  process that it started is still running. A header with no rows is a valid sheet with no calls.
+  process that it started is still running.
+- A header with no rows is a fresh sheet with no calls, since a unit can have a day off. It replaces
+  the last good one.
 - The built-in builder refuses a whole schedule for one row with a blank in a column that it needs,
   or with an end that isn't after its start as written, even on the night that the clocks go back.
 - A heading that's repeated, apart from ASCII case and the spaces around it, makes a file invalid
