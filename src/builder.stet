@@ -95,8 +95,6 @@ pub fn build_sheet(schedule: Str) -> Text {
     invariant are_from_their_days(by_day_and_person, scenes)
 
     for crew in scene.crew {
-      invariant are_from_their_days(by_day_and_person, scenes)
-
       edit shifts = by_day_and_person.get_or_insert((scene.day.key, crew.key), [])
       if shifts.find_where(shift => not shift.clashes_with(scene)) is some(at) {
         if is_before(shifts[at].last.end, scene.end) { shifts[at].last = scene }
