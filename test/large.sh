@@ -34,3 +34,15 @@ echo 'crew,location,call,wrap' > film/a
 yes 'TBC,Studio,2027-01-08 07:00,2027-01-08 19:00' | head -n 100000 >> film/a
 timeout 50 "$PROGRAM" merge film --builder cat > out 2> err || true
 grep -qx '1 of 1 unit fresh; 99,999 turnarounds checked, 99,999 short, 0 undecided' out
+
+# Nor must names that all look alike. Each is an A with a number in dots and dashes.
+awk 'BEGIN {
+  print "crew,location,call,wrap"
+  for (person = 1; person <= 100000; person++) {
+    name = "A"
+    for (rest = person; rest > 0; rest = int(rest / 2)) name = name (rest % 2 ? "-" : ".")
+    print name ",Studio,2027-01-08 07:00,2027-01-08 19:00"
+  }
+}' > film/a
+timeout 50 "$PROGRAM" merge film --builder cat > out 2> err || true
+grep -qx '1 of 1 unit fresh; 0 turnarounds checked, 0 short, 0 undecided; 100,000 names to check' out

@@ -53,3 +53,6 @@ grep 'CHECK NAMES' film/out/report.txt | diff expected -
 expect_night '13,Studio,2027-01-07 08:00,2027-01-07 18:15,Zoë Ng; Ann Lee; Driver 1' \
   "$early,ZOË NG; Anne Lee; Driver 2" \
   0 '2 of 2 units fresh; 1 turnaround checked, 0 short, 0 undecided'
+
+# A unit can have a day off.
+expect_night "$late,Ann Lee" '' 0 '2 of 2 units fresh; 0 turnarounds checked, 0 short, 0 undecided'
