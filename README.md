@@ -86,14 +86,13 @@ They take the settings and each sheet's calls as they were read, and names as th
 **Names that look alike**
 - Any two on the merged sheets are listed in one group, and the night is then not all clear. A group
   has only names from those sheets that look alike, at least two, and none of them twice.
-- The report's heading ends with a warning for each group, and the groups have no effect on a call or
-  a turnaround.
+- The report's heading ends with a warning for each group. No call or turnaround depends on them.
 - Taking the spaces, punctuation and accents out of a name is only tested. So are a warning's words,
   the order of the names and which way of typing each is shown.
 
 **The built-in builder** never gives a call of more than 24 hours, as written. Its check on the
-length of a day refuses exactly the schedules that have a longer one. Reading the scenes and writing
-the calls as CSV is only tested.
+length of a day fails exactly when some day's scenes run for more than 24 hours. Reading the scenes
+and writing the calls as CSV is only tested.
 
 **Rebuilds**
 - Every unit's builder is started, for its own schedule and with its own time limit, before any is
