@@ -1,11 +1,14 @@
 # Notes
 
 ## Open questions about the spec
-None.
+- Is a row of wraps.csv with too few or too many cells a row to check, or a file that can't be read?
+  For now it's the file, as on a sheet: exit code 2, with the line's number. Nobody can tell which
+  cell was lost, and a row that lost its name would pass for everyone's.
 
 ## Rules that must always hold
 1. A turnaround is flagged exactly when the time from the person's latest wrap on any unit, less
-   the travel to the next call's location, is below the minimum rest.
+   the travel to the next call's location, is below the minimum rest. A real wrap replaces the
+   sheet's, here and in every other rule.
 2. Nobody is called back too soon after any of their wraps, or booked in two places at once,
    without the report flagging them.
 3. Every crew call on every sheet appears once in the report, under its own unit.
@@ -16,10 +19,14 @@ None.
 7. A schedule that the built-in builder accepts never gives a call of more than 24 hours, as written.
 8. Crew names that look alike never pass with exit code 0, and the warning never changes a call or a
    turnaround.
+9. Every real wrap is used, beaten by another row, or listed to check. None changes a kept sheet.
+10. A day's report has exactly the whole report's calls and turnarounds for that date, with the same
+    rest, verdict and stale mark. Rules 2 and 3 are about the whole report, which is always saved.
+11. A call at its earliest time isn't short after that wrap, and any sooner one is.
 
 ## Other rules
 - Only wraps on the merged sheets are checked, so a person's first call on them has no turnaround,
-  and the report says so. It lists every day that's on the sheets.
+  and the report says so. out/report.txt lists every day that's on the sheets.
 - Every next call has a turnaround, even a move within one working day or a call on the same unit.
 - A check involves a stale sheet if the call, or any of that person's earlier calls, is on one. An
   earlier wrap counts even if it isn't the latest, since its stale time is what ruled it out.
@@ -49,6 +56,16 @@ None.
   it was built. A unit with none that can be read is listed as NO SHEET.
 - A sheet that an earlier version kept with two headings for one column still serves as a stale one
   (rule 4). It's read as it was then, with `wrap_location` and not `Wrap Location`.
-- Turnarounds with enough rest are listed only for people who are on more than one unit.
+- Turnarounds with enough rest are listed only for people who are on more than one unit. In a day's
+  report too, that's on any dates.
 - A unit's calls are listed in its builder's order.
-- Two runs on the same folder take turns. Each reads the settings when its turn comes.
+- Two runs on the same folder take turns. Each reads the settings and wraps.csv when its turn comes.
+- A row of wraps.csv is blank if all its cells are, however many it has, even above the header. A
+  file with no header can't be read, even if it's empty.
+- A row that's left out beats no other. Its `actual` is tested against every call that it fits, even
+  one for which another row would beat it. Rows to check are listed in the file's order.
+- A wrap is marked "(actual)" even if it's the same as the planned one.
+- The earliest call is measured from the one wrap that its turnaround shows, with that wrap's travel.
+  If it's too late to be typed, it's given as "the year 10000".
+- A day's report is saved after the whole one, and not at all if that fails. Only another run for
+  that day replaces it.
