@@ -4,7 +4,7 @@ import unicode
 import zone { LocalTime }
 import ./clock_times
 import ./names { Name }
-import ./rows { Row, Unreadable, read_rows }
+import ./rows { Refusal, Row, Unreadable, read_rows }
 
 data Scene { day: Name, location: Name, start: LocalTime, end: LocalTime, crew: List<Name> }
 
@@ -40,18 +40,18 @@ fn read_crew(row: Row) -> List<Name> {
 
   // "Lee, Ann" is one person and "Ann, Bo" is two, and a wrong guess would hide someone's call.
   if cell.has(',') {
-    fail row.refuse("crew has a comma: use a semicolon between names")
+    fail Refusal { problem: "crew has a comma: use a semicolon between names" }
   }
 
   crew = unicode.split_where(cell, separates_names).filter_map(name => Name.parse(name))
-  if crew.is_empty() { fail row.refuse("crew is blank") }
+  if crew.is_empty() { fail Refusal { problem: "crew is blank" } }
   crew
 }
 
 fn read_scene(row: Row) -> Scene {
   start = row.local_time("start")
   end = row.local_time("end")
-  if not is_before(start, end) { fail row.refuse("end isn't after start") }
+  if not is_before(start, end) { fail Refusal { problem: "end isn't after start" } }
 
   crew = read_crew(row)
   Scene { day: row.name("day"), location: row.name("location"), start, end, crew }

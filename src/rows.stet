@@ -1,6 +1,6 @@
 // Reads the CSV of a sheet or a schedule, and says which line is at fault.
 import csv
-import zone
+import zone { Zone }
 import ./clock_times
 import ./names { Name }
 
@@ -10,19 +10,33 @@ pub data Unreadable { reason: Text }
 // The current row of a CSV file with named columns.
 pub data Row { reader: read csv.Reader }
 
-pub fn Row.refuse(self, problem: Str) -> Unreadable {
-  Unreadable { reason: "line {@reader.line}: {problem}" }
-}
+// What's wrong with one row.
+pub data Refusal { problem: Text }
 
 // A column that the file doesn't have is blank.
 pub fn Row.cell(self, column: Str) -> Str { (@reader.get(column) else "").trim() }
 
 pub fn Row.name(self, column: Str) -> Name {
-  Name.parse(@cell(column)) else fail @refuse("{column} is blank")
+  Name.parse(@cell(column)) else fail Refusal { problem: "{column} is blank" }
 }
 
 pub fn Row.local_time(self, column: Str) -> zone.LocalTime {
-  clock_times.parse(@cell(column)) else fail @refuse("{column} isn't like 2027-01-08 06:30")
+  clock_times.parse(@cell(column))
+    else fail Refusal { problem: "{column} isn't like 2027-01-08 06:30" }
+}
+
+fn Row.instants(self, column: Str, time_zone: Zone) -> (Moment, Moment) {
+  clock_times.instants(@local_time(column), time_zone)
+    else fail Refusal { problem: "{column} is at a time that the clocks skip" }
+}
+
+// A time that the clocks show twice is read in the way that leaves less rest.
+pub fn Row.call_time(self, column: Str, time_zone: Zone) -> Moment {
+  @instants(column, time_zone).0
+}
+
+pub fn Row.wrap_time(self, column: Str, time_zone: Zone) -> Moment {
+  @instants(column, time_zone).1
 }
 
 // Earlier versions matched headings exactly, apart from case and the spaces around them.
@@ -45,7 +59,7 @@ pub fn read_rows<T: Owned>(
   text: Str,
   required: [Str],
   optional: [Str],
-  convert: fn(Row) -> T fails Unreadable,
+  convert: fn(Row) -> T fails Refusal,
   headings: Headings = :loose,
 ) -> List<T> {
   var reader = csv.named_reader(text, ',') catch e { fail Unreadable { reason: "{e}" } }
@@ -60,7 +74,9 @@ pub fn read_rows<T: Owned>(
 
   var converted = List<T>()
   while (reader.next() catch e { fail Unreadable { reason: "{e}" } }) {
-    converted.push(convert(Row { reader }))
+    converted.push(convert(Row { reader }) catch e {
+      fail Unreadable { reason: "line {reader.line}: {e.problem}" }
+    })
   }
 
   converted

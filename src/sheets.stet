@@ -1,8 +1,7 @@
 // A unit's call sheet, and the CSV that a sheet builder prints.
 import zone { Zone }
-import ./clock_times
 import ./names { Name }
-import ./rows { Headings, Row, read_rows }
+import ./rows { Headings, Refusal, Row, read_rows }
 
 // One person's stretch of work. They wrap somewhere else than they start if the unit moves.
 pub data Call { crew: Name, start: Moment, location: Name, wrap: Moment, wrap_location: Name }
@@ -15,19 +14,12 @@ pub type Sheet {
   pub readonly calls: List<Call>,
 }
 
-fn read_instants(row: Row, column: Str, time_zone: Zone) -> (Moment, Moment) {
-  clock_times.instants(row.local_time(column), time_zone)
-    else fail row.refuse("{column} is at a time that the clocks skip")
-}
-
 fn read_call(row: Row, time_zone: Zone) -> Call {
   crew = row.name("crew")
   location = row.name("location")
-
-  // A time that the clocks show twice is read in the way that leaves less rest.
-  (start, _) = read_instants(row, "call", time_zone)
-  (_, wrap) = read_instants(row, "wrap", time_zone)
-  if wrap <= start { fail row.refuse("wrap isn't after call") }
+  start = row.call_time("call", time_zone)
+  wrap = row.wrap_time("wrap", time_zone)
+  if wrap <= start { fail Refusal { problem: "wrap isn't after call" } }
 
   wrap_location = Name.parse(row.cell("wrap_location")) else location
   Call { crew, start, location, wrap, wrap_location }
