@@ -81,3 +81,17 @@ pub fn read_rows<T: Owned>(
 
   converted
 }
+
+// Empties the lines of each row whose cells are all blank, however many it has. `read_rows` then
+// skips them, and the other rows keep their line numbers.
+pub fn without_blank_rows(text: Str) -> Text {
+  var lines = text.split('\n').list(), reader = csv.reader(text, ',')
+  while (reader.next() catch e { fail Unreadable { reason: "{e}" } }) {
+    if reader.row.all(cell => Name.parse(cell) is none) {
+      line_breaks = reader.row.sum(cell => cell.count("\n"))
+      for line in reader.line..=reader.line + line_breaks { lines[line - 1] = "" }
+    }
+  }
+
+  lines.join("\n")
+}
