@@ -1,0 +1,63 @@
+// The words in which the claims about real wraps are stated. None of this runs.
+part of real_wraps
+
+spec fn fits(wrap: RealWrap, unit: Text, call: Call) -> Bool {
+  wrap.unit == unit
+    and wrap.planned == call.wrap
+    and (if wrap.crew is some(name) { name.key == call.crew.key })
+}
+
+// It fits some call, and is after the start of every call that it fits.
+spec fn is_usable(wrap: RealWrap, units: [UnitSheet]) -> Bool {
+  (any unit in units {
+    any call in unit.calls() { fits(wrap, unit.name, call) }
+  })
+    and every unit in units {
+      every call in unit.calls() {
+        if fits(wrap, unit.name, call) { call.start < wrap.actual }
+      }
+    }
+}
+
+spec fn is_left_out(row: WrapRow, units: [UnitSheet]) -> Bool {
+  not (row.reading is :valid(wrap) and is_usable(wrap, units))
+}
+
+spec fn are_listed_rightly(unused: [UnusedRow], rows: [WrapRow], units: [UnitSheet]) -> Bool {
+  unused.map(row => row.line) == rows.filter(row => is_left_out(row, units)).map(row => row.line)
+}
+
+// A named row beats a blank one. Between rows of one kind, the later does.
+spec fn beats(one: RealWrap, at: Int, other: RealWrap, other_at: Int) -> Bool {
+  if (one.crew is none) == (other.crew is none) { at > other_at } else { other.crew is none }
+}
+
+// Of the usable rows that fit the call, the time is that of the one that beats all the others. It's
+// none only if there are none.
+spec fn is_chosen_rightly(
+  actual: Moment?,
+  unit: Text,
+  call: Call,
+  rows: [WrapRow],
+  units: [UnitSheet],
+) -> Bool {
+  if actual is none {
+    every row in rows {
+      if row.reading is :valid(wrap) and is_usable(wrap, units) { not fits(wrap, unit, call) }
+    }
+  } else {
+    any at, row in rows {
+      row.reading is :valid(wrap)
+        and is_usable(wrap, units)
+        and fits(wrap, unit, call)
+        and actual == wrap.actual
+        and every other_at, other in rows {
+          if other.reading is :valid(rival)
+              and is_usable(rival, units)
+              and fits(rival, unit, call) {
+            other_at == at or beats(wrap, at, rival, other_at)
+          }
+        }
+    }
+  }
+}
