@@ -7,6 +7,8 @@ import ./nightly
 import ./production { Production }
 import ./rebuild
 import ./report
+import ./rows { Unreadable }
+import ./wrap_rows { WrapRow }
 
 // Rebuilds each unit's call sheet, merges the sheets, and flags short turnarounds.
 data Options { command: Command }
@@ -37,6 +39,18 @@ fn wait_for_turn(settings_file: Path, out: Path) -> io.Lock {
   io.lock("{out}/")
 }
 
+fn read_wraps(file: Path, film: Production) -> List<WrapRow> {
+  // The rows are the file's own. A file that's there is never passed over.
+  claim before io.read_text(path, _) { path == file }
+  claim if succeeds {
+    (any io.read_text(_, _) returned text { result == wrap_rows.parse(text, film) })
+      or (result.is_empty() and any io.read_text(_, _) failed error { error.reason is :missing })
+  }
+
+  text = io.read_text(file) catch io.Error { reason: :missing, .. } { return [] }
+  wrap_rows.parse(text, film)
+}
+
 fn merge(folder: Path, builder_program: Setting?) -> u8 {
   // These are the README's exit codes, so they're written out.
   claim nightly.run.calls.size <= 1
@@ -45,10 +59,11 @@ fn merge(folder: Path, builder_program: Setting?) -> u8 {
     wait_for_turn failed _
       or io.read_text failed _
       or Production.parse failed _
+      or read_wraps failed _
       or nightly.run failed _
   }
 
-  claim every nightly.run(_, _, _) returned night {
+  claim every nightly.run(_, _, _, _) returned night {
     if not night.kept_every_sheet {
       result == 3
     } else if night.merged.is_all_clear() {
@@ -58,9 +73,14 @@ fn merge(folder: Path, builder_program: Setting?) -> u8 {
     }
   }
 
-  // The night is run with the settings that were read, and the builder that was asked for.
-  claim before nightly.run(film, program, _) {
-    program == builder_program and last Production.parse returned parsed and identical(parsed, film)
+  // The night is run with the settings and wraps that were read, and the builder that was asked
+  // for.
+  claim before nightly.run(film, program, _, wraps) {
+    program == builder_program
+      and last Production.parse returned parsed
+      and identical(parsed, film)
+      and last read_wraps returned rows
+      and rows == wraps
   }
 
   // Nothing is read, built or saved until it's this run's turn.
@@ -78,7 +98,15 @@ fn merge(folder: Path, builder_program: Setting?) -> u8 {
     return give_up("{settings_file}: {e.reason}")
   }
 
-  night = nightly.run(film, builder_program, out) catch e {
+  wraps_file: Path = "{folder}/wraps.csv"
+  wraps = read_wraps(wraps_file, film) catch e {
+    return match e {
+      io.Error(error) => give_up("{error}")
+      Unreadable(error) => give_up("{wraps_file}: {error.reason}")
+    }
+  }
+
+  night = nightly.run(film, builder_program, out, wraps) catch e {
     return give_up("tonight's report wasn't saved: {e}")
   }
 

@@ -133,6 +133,46 @@ test "nothing is run with bad settings" {
   })
 }
 
+const wraps_header = "unit,planned,actual\n"
+const overran = "{wraps_header}Main,2027-01-07 20:00,2027-01-07 20:01\n"
+
+test "a real wrap changes the night's checks but no kept sheet, so deleting its row undoes it" {
+  with_film(() => {
+    write_file("film/wraps.csv", overran)
+    expect run_night(prints(late_call)).exit_code == 1 and saved_report().count("(actual)") == 2
+    expect not (read_file("film/out/sheets/main.json") else panic("it's kept")).contains("20:01")
+
+    write_file("film/wraps.csv", wraps_header)
+    Exec.register("builder", Script { code: 1 })
+    expect run_command(merge_command).stdout
+      == "0 of 2 units fresh; 1 turnaround checked, 0 short, 0 undecided\n"
+    expect not saved_report().contains("actual")
+  })
+}
+
+test "a wrap to check is something to chase, though nothing is short" {
+  with_film(() => {
+    write_file("film/wraps.csv", overran.replace("Main", "Second"))
+    night = run_night(prints(late_call))
+    expect night.exit_code == 1
+      and night.stdout.ends_with("0 short, 0 undecided; 1 wrap to check\n")
+  })
+}
+
+test "nothing is built or saved if wraps.csv is there but can't be read" {
+  (file, contents) = each(
+    ("film/wraps.csv", concat(["unit,actual\n"])),
+    ("film/wraps.csv", concat([wraps_header, [0xff]])),
+    ("film/wraps.csv/x", concat([""])),
+  )
+  with_film(() => {
+    write_file(file, contents)
+    night = run_command(merge_command)
+    expect night.exit_code == 2 and night.stdout == "" and night.stderr.contains("wraps.csv")
+    expect Exec.calls.is_empty() and read_file("film/out/report.txt") is none
+  })
+}
+
 test "build prints a schedule's sheet, or says what's wrong with it" {
   scenarios.run(main, autostart: false, () => {
     columns = "day,location,start,end,crew\n"
@@ -179,6 +219,23 @@ test "a run that waits for its turn doesn't bring back older settings" {
   })
 }
 
+test "a run that waits for its turn doesn't bring back older wraps" {
+  with_film(() => {
+    Exec.register("builder", prints(main_sheet), ["./film/main.csv"])
+    Exec.register("builder", Script { steps: [:stdout(late_call), :sleep(8s)] }, [
+      "./film/second.csv",
+    ])
+    first = start_command(merge_command)
+    scenarios.wait(1s)
+    second = start_command(merge_command)
+    scenarios.wait(1s)
+
+    write_file("film/wraps.csv", overran)
+    expect first.wait_for_exit(1m) == 0 and second.wait_for_exit(1m) == 1
+    expect saved_report().contains("20:01 (actual)")
+  })
+}
+
 const unreadable_second = """
   sheets/second.json": the system reported an error
   Its calls aren't known.\n
@@ -187,7 +244,7 @@ const unreadable_second = """
 test "a disk that fails to read a kept sheet costs a failed unit that night's sheet only" {
   with_film(() => {
     _ = run_night(prints(late_call))
-    faults = "error(child_end, 2), error(Fs.read, 3, failed(other))"
+    faults = "error(child_end, 2), error(Fs.read, 4, failed(other))"
     expect simulate(replay: faults, () => run_night(prints(early_call))).exit_code == 1
     expect saved_report().ends_with(unreadable_second)
 

@@ -2,9 +2,11 @@
 import ./kept_sheets { Previous }
 import ./look_alikes
 import ./names { Name }
+import ./real_wraps { RealWraps, is_rewrapped }
 import ./rebuild { Failure, Outcome }
 import ./sheets { Call, Sheet }
 import ./turnarounds { Booking, RestRules, Turnaround }
+import ./wrap_rows { WrapRow }
 
 pub type Standing = fresh(Sheet) | stale(Sheet, Failure) | no_sheet(Failure, why_not_stale: Text)
 
@@ -29,6 +31,7 @@ pub fn Standing.choose(outcome: Outcome, previous: Previous) -> Standing {
 
 pub data UnitSheet { name: Text, standing: Standing }
 
+// The calls as they were built, with their planned wraps.
 pub fn UnitSheet.calls(self) -> [Call] {
   claim if @standing is :fresh(sheet) { result == sheet.calls }
   claim if @standing is :stale(sheet, _) { result == sheet.calls }
@@ -40,67 +43,88 @@ pub fn UnitSheet.calls(self) -> [Call] {
   }
 }
 
-// The booking is a call on this unit's sheet, and is stale just if that is.
-spec fn UnitSheet.holds(self, booking: Booking) -> Bool {
-  @calls().has(booking.call)
+// The booking is this call on the unit's sheet, with any real wrap, and is stale just if that is.
+spec fn UnitSheet.books(self, call: Call, booking: Booking, wraps: RealWraps) -> Bool {
+  is_rewrapped(booking.call, call, wraps.actual_for(@name, call))
     and booking.unit == @name
     and booking.is_stale == (@standing is :stale(_, _))
 }
 
-fn all_bookings(units: [UnitSheet]) -> List<Booking> {
+fn all_bookings(units: [UnitSheet], wraps: RealWraps) -> List<Booking> {
   // Every call is checked under its own unit, whether its sheet is fresh or stale.
   claim every unit in units {
     every call in unit.calls() {
-      any booking in result {
-        booking.call == call
-          and booking.unit == unit.name
-          and booking.is_stale == (unit.standing is :stale(_, _))
-      }
+      any booking in result { unit.books(call, booking, wraps) }
     }
   }
 
   claim every booking in result {
-    any unit in units { unit.holds(booking) }
+    any unit in units {
+      any call in unit.calls() { unit.books(call, booking, wraps) }
+    }
   }
 
   claim result.size == units.sum(unit => unit.calls().size)
 
-  units.flat_map(unit => unit.calls()
-    .map(call => Booking { unit: unit.name, is_stale: unit.standing is :stale(_, _), call }))
+  units.flat_map(unit => unit.calls().map(call => Booking {
+    unit: unit.name,
+    is_stale: unit.standing is :stale(_, _),
+    call: wraps.applied_to(unit.name, call),
+  }))
 }
 
 pub data Merged {
   units: List<UnitSheet>,
+  wraps: RealWraps,
   turnarounds: List<Turnaround>,
   look_alikes: List<List<Name>>,
 }
 
+// The calls to list under the unit, with their real wraps.
+pub fn Merged.calls_of(self, unit: UnitSheet) -> List<Call> {
+  claim result.size == unit.calls().size
+  claim every at, call in unit.calls() {
+    is_rewrapped(result[at], call, @wraps.actual_for(unit.name, call))
+  }
+
+  unit.calls().map(call => @wraps.applied_to(unit.name, call))
+}
+
 // Someone who's called to `one` is also called to `other` before they can have had their rest.
-spec fn are_competing(one: UnitSheet, other: UnitSheet, rules: RestRules) -> Bool {
+spec fn are_competing(
+  one: UnitSheet,
+  other: UnitSheet,
+  wraps: RealWraps,
+  rules: RestRules,
+) -> Bool {
   any first in one.calls() {
+    wrap = wraps.actual_for(one.name, first) else first.wrap
     any second in other.calls() {
       first.crew.key == second.crew.key
         and first.start <= second.start
-        and second.start.micros() - first.wrap.micros() < rules.minimum_rest * 60_000_000
+        and second.start.micros() - wrap.micros() < rules.minimum_rest * 60_000_000
     }
   }
 }
 
-pub fn merge(units: [UnitSheet], rules: RestRules) -> Merged {
+pub fn merge(units: [UnitSheet], rules: RestRules, rows: [WrapRow] = []) -> Merged {
   claim result.units == units
-  claim result.turnarounds == turnarounds.check(all_bookings(units), rules)
-  claim result.look_alikes == look_alikes.find(all_bookings(units))
+  claim identical(result.wraps, RealWraps(rows, units))
+  claim result.turnarounds == turnarounds.check(all_bookings(units, result.wraps), rules)
+  claim result.look_alikes == look_alikes.find(all_bookings(units, result.wraps))
 
   // The night is never all clear while two units have someone at once, or with too little between.
   claim every one in units {
     every other in units {
-      if one.name != other.name and are_competing(one, other, rules) { not result.is_all_clear() }
+      if one.name != other.name and are_competing(one, other, result.wraps, rules) {
+        not result.is_all_clear()
+      }
     }
   }
 
   // Nor is it while two names on the sheets look alike, on one unit or on two.
-  claim every one in all_bookings(units) {
-    every other in all_bookings(units) {
+  claim every one in all_bookings(units, result.wraps) {
+    every other in all_bookings(units, result.wraps) {
       if names.look_alike(one.call.crew, other.call.crew) { not result.is_all_clear() }
     }
   }
@@ -115,9 +139,11 @@ pub fn merge(units: [UnitSheet], rules: RestRules) -> Merged {
     }
   }
 
-  bookings = all_bookings(units)
+  wraps = RealWraps(rows, units)
+  bookings = all_bookings(units, wraps)
   Merged {
     units,
+    wraps,
     turnarounds: turnarounds.check(bookings, rules),
     look_alikes: look_alikes.find(bookings),
   }
@@ -126,6 +152,7 @@ pub fn merge(units: [UnitSheet], rules: RestRules) -> Merged {
 pub spec fn Merged.is_all_clear(self) -> Bool {
   (every unit in @units { unit.standing is :fresh(_) })
     and @look_alikes.is_empty()
+    and @wraps.unused.is_empty()
     and every it in @turnarounds { it.verdict is not :short and it.verdict is not :unknown }
 }
 
@@ -135,5 +162,6 @@ pub fn Merged.needs_attention(self) -> Bool {
 
   @units.any(unit => unit.standing is not :fresh(_))
     or not @look_alikes.is_empty()
+    or not @wraps.unused.is_empty()
     or @turnarounds.any(turnaround => turnaround.verdict != :enough)
 }

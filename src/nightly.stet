@@ -7,6 +7,7 @@ import ./merge { Merged, Standing, UnitSheet }
 import ./production { Production }
 import ./rebuild { Rebuild }
 import ./report
+import ./wrap_rows { WrapRow }
 
 pub data Night { merged: Merged, kept_every_sheet: Bool }
 
@@ -60,7 +61,7 @@ spec fn are_kept_if_fresh(units: [UnitSheet], production: Production) -> Bool {
 }
 
 // The caller holds the lock on `out`.
-pub fn run(production: Production, builder: Setting?, out: Path) -> Night {
+pub fn run(production: Production, builder: Setting?, out: Path, wraps: [WrapRow]) -> Night {
   claim before io.save(_, _) { rebuild.rebuild_all returned _ }
   claim before io.save(_, _) {
     every at in 0..production.units.size { rebuild.has_exited(at) }
@@ -69,7 +70,7 @@ pub fn run(production: Production, builder: Setting?, out: Path) -> Night {
   claim never uses files except [files.read, io.make_folders, io.save, exec.start]
   claim if succeeds { save_report returned _ }
   claim if succeeds {
-    result.merged == merge.merge(result.merged.units, production.rules)
+    result.merged == merge.merge(result.merged.units, production.rules, wraps)
   }
 
   // What's saved is the report of that merge, and nothing else is saved but the kept sheets.
@@ -143,7 +144,7 @@ pub fn run(production: Production, builder: Setting?, out: Path) -> Night {
     units.push(unit)
   }
 
-  merged = merge.merge(units, production.rules)
+  merged = merge.merge(units, production.rules, wraps)
   save_report(out, report.render(merged, production, Clock.now()))
   Night { merged, kept_every_sheet }
 }

@@ -61,3 +61,14 @@ spec fn is_chosen_rightly(
     }
   }
 }
+
+// The call is the planned one, but for its wrap, which is replaced and marked if there's a real
+// one.
+pub spec fn is_rewrapped(call: Call, planned: Call, actual: Moment?) -> Bool {
+  call.crew == planned.crew
+    and call.start == planned.start
+    and call.location == planned.location
+    and call.wrap_location == planned.wrap_location
+    and call.wrap == (actual else planned.wrap)
+    and call.is_actual == (actual is not none or planned.is_actual)
+}

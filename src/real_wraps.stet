@@ -96,3 +96,10 @@ pub fn RealWraps.actual_for(self, unit: Str, call: Call) -> Moment? {
   if @actuals.is_empty() { return none }
   @actuals.get(by_name(unit, call)) else @actuals.get(for_everyone(unit, call))
 }
+
+pub fn RealWraps.applied_to(self, unit: Str, call: Call) -> Call {
+  claim is_rewrapped(result, call, @actual_for(unit, call))
+
+  actual = @actual_for(unit, call) else return call
+  Call { ..call, wrap: actual, is_actual: true }
+}

@@ -7,6 +7,7 @@ import zone { Zone }
 import ./merge { Merged, UnitSheet }
 import ./names { Name }
 import ./production { Production }
+import ./real_wraps { UnusedRow }
 import ./sheets { Call }
 import ./turnarounds { Turnaround, Verdict }
 
@@ -55,11 +56,17 @@ fn status(unit: UnitSheet, time_zone: Zone) -> Text {
   }
 }
 
+fn mark_on(call: Call) -> Str {
+  claim result.contains("actual") == call.is_actual
+
+  if call.is_actual { " (actual)" } else { "" }
+}
+
 fn call_row(call: Call, time_zone: Zone) -> List<Text> {
   claim result is [crew, start, wrap, location]
     and crew == call.crew.typed
     and start == clock(call.start, time_zone)
-    and wrap == clock(call.wrap, time_zone)
+    and wrap == "{clock(call.wrap, time_zone)}{mark_on(call)}"
     and location.starts_with(call.location.typed)
     and (call.wrap_location.key == call.location.key
       or location.ends_with(call.wrap_location.typed))
@@ -73,22 +80,22 @@ fn call_row(call: Call, time_zone: Zone) -> List<Text> {
   [
     call.crew.typed,
     clock(call.start, time_zone),
-    clock(call.wrap, time_zone),
+    "{clock(call.wrap, time_zone)}{mark_on(call)}",
     "{call.location.typed}{moved}",
   ]
 }
 
-fn unit_section(unit: UnitSheet, time_zone: Zone) -> Section {
+fn unit_section(unit: UnitSheet, calls: [Call], time_zone: Zone) -> Section {
   claim result.title == "UNIT {unit.name}: {status(unit, time_zone)}"
 
   // Each of the unit's calls has one row, and there are no others.
-  claim result.rows.size == unit.calls().size
-  claim every at, call in unit.calls() { result.rows[at] == call_row(call, time_zone) }
+  claim result.rows.size == calls.size
+  claim every at, call in calls { result.rows[at] == call_row(call, time_zone) }
 
   Section {
     title: "UNIT {unit.name}: {status(unit, time_zone)}",
     header: ["Crew", "Call", "Wrap", "Location"],
-    rows: unit.calls().map(call => call_row(call, time_zone)),
+    rows: calls.map(call => call_row(call, time_zone)),
     if_empty: if unit.standing is :no_sheet(_, _) {
       "Its calls aren't known."
     } else {
@@ -115,7 +122,8 @@ fn notes_on(turnaround: Turnaround) -> List<Text> {
 fn turnaround_row(turnaround: Turnaround, time_zone: Zone) -> List<Text> {
   claim result is [crew, wrap, call, travel, rest, notes]
     and crew == turnaround.next.call.crew.typed
-    and wrap == "{clock(turnaround.last.call.wrap, time_zone)} {turnaround.last.unit}"
+    and wrap
+      == "{clock(turnaround.last.call.wrap, time_zone)} {turnaround.last.unit}{mark_on(turnaround.last.call)}"
     and call == "{clock(turnaround.next.call.start, time_zone)} {turnaround.next.unit}"
     and notes == notes_on(turnaround).join("; ")
     and if turnaround.travel is some(minutes) {
@@ -128,7 +136,7 @@ fn turnaround_row(turnaround: Turnaround, time_zone: Zone) -> List<Text> {
   next = turnaround.next.call
   [
     next.crew.typed,
-    "{clock(last.wrap, time_zone)} {turnaround.last.unit}",
+    "{clock(last.wrap, time_zone)} {turnaround.last.unit}{mark_on(last)}",
     "{clock(next.start, time_zone)} {turnaround.next.unit}",
     turnaround.travel.map(minutes => hours(1m * Int(minutes))) else "?",
     "{if turnaround.travel is none { "at most " } else { "" }}{hours(turnaround.rest)}",
@@ -205,14 +213,24 @@ pub fn summary(merged: Merged) -> Text {
   units = merged.units.size.with_noun("unit", "units")
   checked = merged.turnarounds.size.with_noun("turnaround", "turnarounds")
   alike = merged.look_alikes.sum(group => group.size)
-  to_check = if alike == 0 { "" } else { "; {alike.with_commas()} names to check" }
-  "{fresh} of {units} fresh; {checked} checked, {short.with_commas()} short, {unknown.with_commas()} undecided{to_check}"
+  unused = merged.wraps.unused.size
+  var text = "{fresh} of {units} fresh; {checked} checked, "
+  text.add("{short.with_commas()} short, {unknown.with_commas()} undecided")
+  if alike > 0 { text.add("; {alike.with_commas()} names to check") }
+  if unused > 0 { text.add("; {unused.with_noun("wrap", "wraps")} to check") }
+  text
 }
 
 // It's a table of one cell, so that any control character is shown as it is in the units' lists.
+fn safe_line(text: Str) -> Text { unicode.format_table([[text]], []) }
+
+fn wrap_warning(row: UnusedRow) -> Text {
+  safe_line("CHECK WRAPS: line {row.line} wasn't used: {row.reason}.")
+}
+
 fn name_warning(group: [Name]) -> Text {
   spellings = group.map(name => name.typed).join(" / ")
-  unicode.format_table([["CHECK NAMES: {spellings} may be one person."]], [])
+  safe_line("CHECK NAMES: {spellings} may be one person.")
 }
 
 fn heading(merged: Merged, production: Production, now: Moment) -> Text {
@@ -222,7 +240,10 @@ fn heading(merged: Merged, production: Production, now: Moment) -> Text {
     }
   }
 
-  claim result.ends_with(merged.look_alikes.flat_map(group => name_warning(group).bytes))
+  claim result.ends_with(
+    merged.wraps.unused.flat_map(row => wrap_warning(row).bytes)
+      + merged.look_alikes.flat_map(group => name_warning(group).bytes)
+  )
 
   var text = """
     DAILY CALL REPORT, merged {clock(now, production.time_zone)}
@@ -241,9 +262,17 @@ fn heading(merged: Merged, production: Production, now: Moment) -> Text {
   }
 
   spec start = text.bytes
+  for at, row in merged.wraps.unused {
+    invariant text.bytes
+      == start + merged.wraps.unused[..at].flat_map(done => wrap_warning(done).bytes)
+
+    text.add(wrap_warning(row))
+  }
+
+  spec middle = text.bytes
   for at, group in merged.look_alikes {
     invariant text.bytes
-      == start + merged.look_alikes[..at].flat_map(done => name_warning(done).bytes)
+      == middle + merged.look_alikes[..at].flat_map(done => name_warning(done).bytes)
 
     text.add(name_warning(group))
   }
@@ -290,7 +319,9 @@ pub fn render(merged: Merged, production: Production, now: Moment) -> Text {
   claim result.bytes
     == heading(merged, production, now).bytes
       + turnaround_sections(merged, production.time_zone).flat_map(section => section.text().bytes)
-      + merged.units.flat_map(unit => unit_section(unit, production.time_zone).text().bytes)
+      + merged.units.flat_map(
+        unit => unit_section(unit, merged.calls_of(unit), production.time_zone).text().bytes
+      )
 
   time_zone = production.time_zone
   var text = heading(merged, production, now)
@@ -305,9 +336,11 @@ pub fn render(merged: Merged, production: Production, now: Moment) -> Text {
   spec middle = text.bytes
   for at, unit in merged.units {
     invariant text.bytes
-      == middle + merged.units[..at].flat_map(done => unit_section(done, time_zone).text().bytes)
+      == middle + merged.units[..at].flat_map(
+        done => unit_section(done, merged.calls_of(done), time_zone).text().bytes
+      )
 
-    text.add(unit_section(unit, time_zone).text())
+    text.add(unit_section(unit, merged.calls_of(unit), time_zone).text())
   }
 
   text

@@ -1,4 +1,5 @@
 import ./sheets { Sheet }
+import ./wrap_rows
 
 const settings = `
   {"time_zone": "Europe/London", "minimum_rest_minutes": 660,
@@ -13,8 +14,9 @@ fn sheet(rows: Str, age: Duration = 0s) -> Sheet {
   Sheet.parse("crew,location,call,wrap,wrap_location\n{rows}", tonight() - age, film().time_zone)
 }
 
-fn report_of(units: [UnitSheet]) -> Text {
-  render(merge.merge(units, film().rules), film(), tonight())
+fn report_of(units: [UnitSheet], wraps: Str = "") -> Text {
+  rows = wrap_rows.parse("unit,planned,actual,crew\n{wraps}", film())
+  render(merge.merge(units, film().rules, rows), film(), tonight())
 }
 
 test "a night with a bit of everything" {
@@ -230,4 +232,42 @@ test "names that look alike are each listed once, in the order and the way that 
   // Each person's first call has no turnaround, so they weren't checked as one.
   expect merge.merge(units, film().rules).turnarounds.size
     == units.sum(unit => unit.calls().size) - firsts.size
+}
+
+test "real wraps are marked wherever they're shown, and rows to check come before names" {
+  main = sheet("""
+    Ann,Studio,2027-01-07 08:00,2027-01-07 19:00,
+    Zoë,Studio,2027-01-07 08:00,2027-01-07 18:00,
+    Ann,Quarry,2027-01-08 07:00,2027-01-08 18:00,
+    Zoe,Quarry,2027-01-08 07:00,2027-01-08 18:00,
+    """)
+  wraps = """
+    Main,2027-01-07 19:00,2027-01-07 21:30,
+    Main,2027-01-07 19:00,2027-01-07 22:00,Bo\u{1b}
+    Aerial,2027-01-07 19:00,2027-01-07 22:00,
+    """
+  expect report_of([UnitSheet { name: "Main", standing: :stale(main, :timed_out) }], wraps) == """
+    DAILY CALL REPORT, merged Thu 2027-01-07 21:00
+    0 of 1 unit fresh; 1 turnaround checked, 1 short, 0 undecided; 2 names to check; 2 wraps to check.
+    The minimum rest is 11h00, after travel.
+    A person's first call on these sheets has no wrap to be checked against.
+    CHASE BEFORE PRINTING: Main is stale.
+    CHECK WRAPS: line 3 wasn't used: no call for Bo\u{fffd} on Main's sheet wraps at the planned time.
+    CHECK WRAPS: line 4 wasn't used: there's no unit called Aerial.
+    CHECK NAMES: Zoë / Zoe may be one person.
+
+    SHORT TURNAROUNDS
+    Crew  Last wrap                           Next call                  Travel  Rest  Notes
+    Ann   Thu 2027-01-07 21:30 Main (actual)  Fri 2027-01-08 07:00 Main  0h45    8h45  rests on stale times
+
+    SHARED CREW WITH ENOUGH REST
+    None.
+
+    UNIT Main: STALE, from Thu 2027-01-07 21:00: the builder timed out
+    Crew  Call                  Wrap                           Location
+    Ann   Thu 2027-01-07 08:00  Thu 2027-01-07 21:30 (actual)  Studio
+    Zoë   Thu 2027-01-07 08:00  Thu 2027-01-07 18:00           Studio
+    Ann   Fri 2027-01-08 07:00  Fri 2027-01-08 18:00           Quarry
+    Zoe   Fri 2027-01-08 07:00  Fri 2027-01-08 18:00           Quarry\n
+    """
 }

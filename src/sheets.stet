@@ -4,8 +4,15 @@ import ./names { Name }
 import ./rows { Headings, Refusal, Row, read_rows }
 
 // One person's stretch of work. They wrap somewhere else than they start if the unit moves.
-pub data Call { crew: Name, start: Moment, location: Name, wrap: Moment, wrap_location: Name }
-  where start < wrap
+// `is_actual` means that a real wrap has replaced the sheet's.
+pub data Call {
+  crew: Name,
+  start: Moment,
+  location: Name,
+  wrap: Moment,
+  wrap_location: Name,
+  is_actual: Bool = false,
+} where start < wrap
 
 // The CSV is what's kept from night to night.
 pub type Sheet {
