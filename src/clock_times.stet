@@ -24,6 +24,23 @@ pub fn instants(local: LocalTime, time_zone: Zone) -> (Moment, Moment)? {
   }
 }
 
+// Returns the first time that, typed as a call, is at `due` or later. A call at a time that the
+// clocks show twice is read as the earlier, so once they've gone back it has to wait until the
+// repeat is over. Returns none if that's after the year 9999.
+pub fn first_call_from(due: Moment, time_zone: Zone) -> LocalTime? {
+  claim if result is some(local) {
+    instants(local, time_zone) is some((start, _)) and start >= due
+  }
+
+  shown = time_zone.to_local(due)
+  var local = try shown.plus(0s - 1ms * (shown.time.ms_since_midnight() % 60_000))
+  while not (instants(local, time_zone) is some((start, _)) and start >= due) {
+    local = try local.plus(1m)
+  }
+
+  local
+}
+
 expect parse("2027-01-08 06:30").map(local => written(local)) == "2027-01-08 06:30"
 
 test "anything but a whole date and a time to the minute is refused" {

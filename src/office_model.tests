@@ -116,11 +116,13 @@ fn Office.check(self, rows: [Row], at: Int) -> Check? {
     "? at most {span(rest)}"
   }
 
+  due = written(last.wrap + (travel else 0) + 600)
+  earliest = if rest >= 600 { "" } else if travel is none { "{due} plus travel " } else { "{due} " }
   times = "{shown(last.wrap)} {unit_names[last.unit]} {shown(next.call)} {unit_names[next.unit]}"
   is_shared = rows.any(row => row.shift.who == next.shift.who and row.unit != next.unit)
   Check {
     title: if rest < 600 { short } else if travel is none { undecided } else { enough },
-    line: "{next.crew()} {times} {figures} {notes.join("; ")}".trim(),
+    line: "{next.crew()} {times} {earliest}{figures} {notes.join("; ")}".trim(),
     is_listed: rest < 600 or travel is none or is_shared,
   }
 }

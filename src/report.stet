@@ -4,6 +4,7 @@ part report_rules
 import printf
 import unicode
 import zone { Zone }
+import ./clock_times
 import ./merge { Merged, UnitSheet }
 import ./names { Name }
 import ./production { Production }
@@ -119,12 +120,23 @@ fn notes_on(turnaround: Turnaround) -> List<Text> {
   notes
 }
 
-fn turnaround_row(turnaround: Turnaround, time_zone: Zone) -> List<Text> {
-  claim result is [crew, wrap, call, travel, rest, notes]
+// It's written as it would be typed on a sheet.
+fn earliest_call(turnaround: Turnaround, production: Production) -> Text {
+  claim result.ends_with(" plus travel") or turnaround.travel is not none
+
+  first = clock_times.first_call_from(turnaround.rested_at(production.rules), production.time_zone)
+  written = first.map(local => clock_times.written(local)) else "the year 10000"
+  if turnaround.travel is none { "{written} plus travel" } else { written }
+}
+
+fn turnaround_row(turnaround: Turnaround, production: Production) -> List<Text> {
+  claim result.size == if turnaround.verdict == :short { 7 } else { 6 }
+  claim if turnaround.verdict == :short { result[3] == earliest_call(turnaround, production) }
+  claim result is [crew, wrap, call, .., travel, rest, notes]
     and crew == turnaround.next.call.crew.typed
     and wrap
-      == "{clock(turnaround.last.call.wrap, time_zone)} {turnaround.last.unit}{mark_on(turnaround.last.call)}"
-    and call == "{clock(turnaround.next.call.start, time_zone)} {turnaround.next.unit}"
+      == "{clock(turnaround.last.call.wrap, production.time_zone)} {turnaround.last.unit}{mark_on(turnaround.last.call)}"
+    and call == "{clock(turnaround.next.call.start, production.time_zone)} {turnaround.next.unit}"
     and notes == notes_on(turnaround).join("; ")
     and if turnaround.travel is some(minutes) {
       travel == hours(1m * Int(minutes)) and rest == hours(turnaround.rest)
@@ -134,32 +146,37 @@ fn turnaround_row(turnaround: Turnaround, time_zone: Zone) -> List<Text> {
 
   last = turnaround.last.call
   next = turnaround.next.call
-  [
+  var row: List<Text> = [
     next.crew.typed,
-    "{clock(last.wrap, time_zone)} {turnaround.last.unit}{mark_on(last)}",
-    "{clock(next.start, time_zone)} {turnaround.next.unit}",
+    "{clock(last.wrap, production.time_zone)} {turnaround.last.unit}{mark_on(last)}",
+    "{clock(next.start, production.time_zone)} {turnaround.next.unit}",
     turnaround.travel.map(minutes => hours(1m * Int(minutes))) else "?",
     "{if turnaround.travel is none { "at most " } else { "" }}{hours(turnaround.rest)}",
     notes_on(turnaround).join("; "),
   ]
+  if turnaround.verdict == :short { row.insert(3, earliest_call(turnaround, production)) }
+  row
 }
 
-fn turnaround_section(title: Str, listed: [Turnaround], time_zone: Zone) -> Section {
-  claim result.title == title and result.rows.size == listed.size
-  claim every it in listed { result.rows.has(turnaround_row(it, time_zone)) }
+fn turnaround_section(verdict: Verdict, listed: [Turnaround], production: Production) -> Section {
+  claim result.title == title_for(verdict) and result.rows.size == listed.size
+  claim every it in listed { result.rows.has(turnaround_row(it, production)) }
   claim every row in result.rows {
-    any it in listed { row == turnaround_row(it, time_zone) }
+    any it in listed { row == turnaround_row(it, production) }
   }
 
   rows = listed
     .sorted_by(turnaround => turnaround.next.call.start)
-    .map(turnaround => turnaround_row(turnaround, time_zone))
-  Section {
-    title,
-    header: ["Crew", "Last wrap", "Next call", "Travel", "Rest", "Notes"],
-    rows,
-    if_empty: "None.",
+    .map(turnaround => turnaround_row(turnaround, production))
+  var header: List<Text> = ["Crew", "Last wrap", "Next call", "Travel", "Rest", "Notes"]
+  if verdict == :short { header.insert(3, "Earliest call") }
+  title = match verdict {
+    :short => "SHORT TURNAROUNDS"
+    :unknown => "UNDECIDED TURNAROUNDS"
+    :enough => "SHARED CREW WITH ENOUGH REST"
   }
+
+  Section { title, header, rows, if_empty: "None." }
 }
 
 // Returns the keys of the people who work on more than one unit.
@@ -280,12 +297,12 @@ fn heading(merged: Merged, production: Production, now: Moment) -> Text {
   text
 }
 
-fn turnaround_sections(merged: Merged, time_zone: Zone) -> List<Section> {
+fn turnaround_sections(merged: Merged, production: Production) -> List<Section> {
   // Every short or undecided turnaround is listed, and so is every one of the shared crew's.
   claim every it in merged.turnarounds {
     if it.verdict != :enough or is_shared(it.next.call.crew.key, merged.units) {
       any section in result {
-        section.title == title_for(it.verdict) and section.rows.has(turnaround_row(it, time_zone))
+        section.title == title_for(it.verdict) and section.rows.has(turnaround_row(it, production))
       }
     }
   }
@@ -294,7 +311,7 @@ fn turnaround_sections(merged: Merged, time_zone: Zone) -> List<Section> {
   claim every section in result {
     every row in section.rows {
       any it in merged.turnarounds {
-        section.title == title_for(it.verdict) and row == turnaround_row(it, time_zone)
+        section.title == title_for(it.verdict) and row == turnaround_row(it, production)
       }
     }
   }
@@ -305,12 +322,12 @@ fn turnaround_sections(merged: Merged, time_zone: Zone) -> List<Section> {
   enough =
     merged.turnarounds.filter(it => it.verdict == :enough and shared.has(it.next.call.crew.key))
 
-  var sections: List<Section> = [turnaround_section("SHORT TURNAROUNDS", short, time_zone)]
+  var sections: List<Section> = [turnaround_section(:short, short, production)]
   if not unknown.is_empty() {
-    sections.push(turnaround_section("UNDECIDED TURNAROUNDS", unknown, time_zone))
+    sections.push(turnaround_section(:unknown, unknown, production))
   }
 
-  sections.push(turnaround_section("SHARED CREW WITH ENOUGH REST", enough, time_zone))
+  sections.push(turnaround_section(:enough, enough, production))
   sections
 }
 
@@ -318,7 +335,7 @@ pub fn render(merged: Merged, production: Production, now: Moment) -> Text {
   // The report is these parts, each once, and nothing else.
   claim result.bytes
     == heading(merged, production, now).bytes
-      + turnaround_sections(merged, production.time_zone).flat_map(section => section.text().bytes)
+      + turnaround_sections(merged, production).flat_map(section => section.text().bytes)
       + merged.units.flat_map(
         unit => unit_section(unit, merged.calls_of(unit), production.time_zone).text().bytes
       )
@@ -326,7 +343,7 @@ pub fn render(merged: Merged, production: Production, now: Moment) -> Text {
   time_zone = production.time_zone
   var text = heading(merged, production, now)
   spec start = text.bytes
-  sections = turnaround_sections(merged, time_zone)
+  sections = turnaround_sections(merged, production)
   for at, section in sections {
     invariant text.bytes == start + sections[..at].flat_map(done => done.text().bytes)
 

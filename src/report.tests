@@ -50,8 +50,8 @@ test "a night with a bit of everything" {
     CHASE BEFORE PRINTING: Splinter has no sheet, so no check counts its calls.
 
     SHORT TURNAROUNDS
-    Crew  Last wrap                  Next call                    Travel  Rest   Notes
-    Ann   Thu 2027-01-07 20:00 Main  Fri 2027-01-08 07:00 Second  0h45    10h15  rests on stale times
+    Crew  Last wrap                  Next call                    Earliest call     Travel  Rest   Notes
+    Ann   Thu 2027-01-07 20:00 Main  Fri 2027-01-08 07:00 Second  2027-01-08 07:45  0h45    10h15  rests on stale times
 
     UNDECIDED TURNAROUNDS
     Crew  Last wrap                  Next call                    Travel  Rest           Notes
@@ -92,7 +92,8 @@ test "the night on which the clocks go forward is an hour shorter" {
     Ann,Studio,2027-03-27 08:00,2027-03-27 20:00,
     Ann,Studio,2027-03-28 07:30,2027-03-28 19:00,
     """)
-  expect report.contains("1 short") and report.contains("07:30 Main  0h00    10h30\n")
+  expect report.contains("1 short")
+    and report.contains("07:30 Main  2027-03-28 08:00  0h00    10h30\n")
 }
 
 test "calls that overlap have a negative rest" {
@@ -257,8 +258,8 @@ test "real wraps are marked wherever they're shown, and rows to check come befor
     CHECK NAMES: Zoë / Zoe may be one person.
 
     SHORT TURNAROUNDS
-    Crew  Last wrap                           Next call                  Travel  Rest  Notes
-    Ann   Thu 2027-01-07 21:30 Main (actual)  Fri 2027-01-08 07:00 Main  0h45    8h45  rests on stale times
+    Crew  Last wrap                           Next call                  Earliest call     Travel  Rest  Notes
+    Ann   Thu 2027-01-07 21:30 Main (actual)  Fri 2027-01-08 07:00 Main  2027-01-08 09:15  0h45    8h45  rests on stale times
 
     SHARED CREW WITH ENOUGH REST
     None.
@@ -270,4 +271,86 @@ test "real wraps are marked wherever they're shown, and rows to check come befor
     Ann   Fri 2027-01-08 07:00  Fri 2027-01-08 18:00           Quarry
     Zoe   Fri 2027-01-08 07:00  Fri 2027-01-08 18:00           Quarry\n
     """
+}
+
+table Night    | wrap: Str          | to: Str  | earliest: Str {
+  plain        | "2027-01-07 21:30" | "Quarry" | "2027-01-08 09:15"
+  untimed      | "2027-01-07 21:30" | "Beach"  | "2027-01-08 08:30 plus travel"
+  at_the_jump  | "2027-03-27 14:00" | "Studio" | "2027-03-28 02:00"
+  first_time   | "2027-10-30 14:59" | "Studio" | "2027-10-31 01:59"
+  second_time  | "2027-10-30 15:00" | "Studio" | "2027-10-31 02:00"
+  after_repeat | "2027-10-30 16:01" | "Studio" | "2027-10-31 02:01"
+  odd_seconds  | "1847-11-30 20:00" | "Studio" | "1847-12-01 07:02"
+  last_minute  | "9999-12-31 12:59" | "Studio" | "9999-12-31 23:59"
+  past_the_end | "9999-12-31 13:00" | "Studio" | "the year 10000"
+}
+
+test "a short turnaround gives the earliest call, whatever the clocks do" {
+  night = each(Night.all)
+  report = main_report("""
+    Ann,Studio,1800-01-01 00:00,{night.wrap},
+    Ann,{night.to},{night.wrap},9999-12-31 23:59,
+    """)
+  expect report.contains("{night.wrap} Main  {night.earliest}  ")
+}
+
+// Each has a change of the clocks within a day of its date.
+table Change      | time_zone: Str        | date: Str {
+  forward         | "Europe/London"       | "2027-03-27"
+  back            | "Europe/London"       | "2027-10-30"
+  half_hour       | "Australia/Lord_Howe" | "2027-04-03"
+  two_hours       | "Antarctica/Troll"    | "2027-10-30"
+  midnight_back   | "America/Havana"      | "2027-11-06"
+  midnight_lost   | "America/Santiago"    | "2027-09-04"
+  day_lost        | "Pacific/Apia"        | "2011-12-29"
+  day_repeated    | "Pacific/Kwajalein"   | "1969-09-29"
+  seconds_dropped | "Africa/Monrovia"     | "1972-01-06"
+}
+
+// Returns none if the clocks skip the wrap or the call.
+fn turnaround_to(
+  wrap: zone.LocalTime,
+  call: zone.LocalTime,
+  is_timed: Bool,
+  there: Production,
+) -> Turnaround? {
+  _ = try clock_times.instants(wrap, there.time_zone)
+  _ = try clock_times.instants(call, there.time_zone)
+  text = """
+    crew,location,call,wrap
+    Ann,Studio,1900-01-01 00:00,{clock_times.written(wrap)}
+    Ann,{if is_timed { "Quarry" } else { "Beach" }},{clock_times.written(call)},2100-01-01 00:00
+    """
+  unit = UnitSheet { name: "Main", standing: :fresh(Sheet.parse(text, tonight(), there.time_zone)) }
+  merge.merge([unit], there.rules).turnarounds[0]
+}
+
+type Wrap = Int where 1 <= it <= 2880
+type Rest = Int where 1 <= it <= 900
+
+test "typed as the call, the earliest time isn't short, and a sooner one is" (
+  wrap_minute: Wrap,
+  rest: Rest,
+  is_timed: Bool,
+) {
+  change = each(Change.all)
+  there = Production.parse(
+    settings.replace("Europe/London", change.time_zone).replace("660", "{rest}"),
+    "film",
+  )
+  start = clock_times.parse("{change.date} 00:00") else panic("that's a time")
+  wrap = start.plus(1m * wrap_minute) else panic("that's a time")
+
+  checked = turnaround_to(wrap, wrap, is_timed, there) else return
+  expect checked.verdict == :short
+
+  shown = earliest_call(checked, there)
+  expect shown.ends_with(" plus travel") == not is_timed
+  earliest = clock_times.parse(shown.trim_suffix(" plus travel")) else panic("it can be typed")
+  expect turnaround_to(wrap, earliest, is_timed, there)?.verdict
+    == if is_timed { Verdict.enough } else { Verdict.unknown }
+  for minutes in [1, 2, 30, 31, 60, 61, 120, 121, 1441] {
+    sooner = earliest.plus(0s - 1m * minutes) else panic("that's a time")
+    if turnaround_to(wrap, sooner, is_timed, there) is some(it) { expect it.verdict == :short }
+  }
 }

@@ -27,6 +27,18 @@ pub data Turnaround {
   rests_on_stale_times: Bool,
 }
 
+// When the person has had the minimum rest, after that wrap and any travel that's listed.
+pub fn Turnaround.rested_at(self, rules: RestRules) -> Moment {
+  // A call from then on wouldn't be short, and any sooner one would.
+  claim every call: Call {
+    if is_judged(self, rules) and call.location == @next.call.location and is_in_range(call.start) {
+      falls_short(@last.call, call, rules) == (call.start < result)
+    }
+  }
+
+  @last.call.wrap + 1m * (Int(@travel else 0) + rules.minimum_rest)
+}
+
 fn measure(last: Booking, next: Booking, rules: RestRules, is_stale: Bool) -> Turnaround {
   claim result.last == last and result.next == next and result.rests_on_stale_times == is_stale
   claim is_judged(result, rules)
