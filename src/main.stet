@@ -2,6 +2,7 @@
 import cli
 import io
 import system
+import time { Date }
 import ./builder
 import ./nightly
 import ./production { Production }
@@ -19,10 +20,11 @@ type Command =
 
 data MergeOptions {
   builder: cli.Setting?,  // run PROGRAM SCHEDULE in place of the built-in sheet builder
+  day: Date?,             // also write FOLDER/out/DATE.txt, and sum up only that day
 }
 
 Options is cli.Cli { command as "COMMAND" }
-MergeOptions is cli.Cli { builder as "--builder PROGRAM" }
+MergeOptions is cli.Cli { builder as "--builder PROGRAM", day as "--day DATE" }
 
 const needs_attention: u8 = 1
 const could_not_run: u8 = 2
@@ -51,7 +53,7 @@ fn read_wraps(file: Path, film: Production) -> List<WrapRow> {
   wrap_rows.parse(text, film)
 }
 
-fn merge(folder: Path, builder_program: Setting?) -> u8 {
+fn merge(folder: Path, builder_program: Setting?, day: Date?) -> u8 {
   // These are the README's exit codes, so they're written out.
   claim nightly.run.calls.size <= 1
   claim result == 2 or nightly.run returned _
@@ -63,20 +65,21 @@ fn merge(folder: Path, builder_program: Setting?) -> u8 {
       or nightly.run failed _
   }
 
-  claim every nightly.run(_, _, _, _) returned night {
+  claim every nightly.run(_, _, _, _, _) returned night {
     if not night.kept_every_sheet {
       result == 3
-    } else if night.merged.is_all_clear() {
+    } else if night.asked_for().is_all_clear() {
       result == 0
     } else {
       result == 1
     }
   }
 
-  // The night is run with the settings and wraps that were read, and the builder that was asked
-  // for.
-  claim before nightly.run(film, program, _, wraps) {
+  // The night is run with the settings and wraps that were read, and the builder and day that
+  // were asked for.
+  claim before nightly.run(film, program, _, wraps, date) {
     program == builder_program
+      and date == day
       and last Production.parse returned parsed
       and identical(parsed, film)
       and last read_wraps returned rows
@@ -106,13 +109,13 @@ fn merge(folder: Path, builder_program: Setting?) -> u8 {
     }
   }
 
-  night = nightly.run(film, builder_program, out, wraps) catch e {
+  night = nightly.run(film, builder_program, out, wraps, day) catch e {
     return give_up("tonight's report wasn't saved: {e}")
   }
 
-  Console.print(report.summary(night.merged))
+  Console.print(report.summary(night.asked_for()))
   if not night.kept_every_sheet { return sheet_not_kept }
-  if night.merged.needs_attention() { needs_attention } else { 0 }
+  if night.asked_for().needs_attention() { needs_attention } else { 0 }
 }
 
 fn build(schedule: Path) -> u8 {
@@ -124,14 +127,14 @@ fn build(schedule: Path) -> u8 {
 
 fn main() -> u8 {
   claim cli.read<Options> called
-  claim every merge(_, _) returned code { result == code }
+  claim every merge(_, _, _) returned code { result == code }
   claim after cli.read<Options>(_, _, _, _, _) returned options {
     if options.command is :merge(_, _) { merge returned _ }
   }
 
   options = cli.read<Options>("callmerge") catch e { return cli.report(e) }
   match options.command {
-    :merge(folder, given) => merge(folder.path(), given.builder?.setting())
+    :merge(folder, given) => merge(folder.path(), given.builder?.setting(), given.day)
     :build(schedule) => build(schedule.path())
   }
 }

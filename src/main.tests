@@ -25,10 +25,10 @@ fn with_film(scene: fn()) {
 fn prints(sheet: Str) -> Script { Script { steps: [:stdout(sheet)] } }
 
 // Runs a night on which the main unit's builder works, and the second unit's follows the script.
-fn run_night(second: Script) -> CommandResult {
+fn run_night(second: Script, options: Str = "") -> CommandResult {
   Exec.register_once("builder", prints(main_sheet), ["./film/main.csv"])
   Exec.register_once("builder", second, ["./film/second.csv"])
-  run_command(merge_command)
+  run_command("{merge_command}{options}")
 }
 
 fn saved_report() -> Text {
@@ -170,6 +170,37 @@ test "nothing is built or saved if wraps.csv is there but can't be read" {
     night = run_command(merge_command)
     expect night.exit_code == 2 and night.stdout == "" and night.stderr.contains("wraps.csv")
     expect Exec.calls.is_empty() and read_file("film/out/report.txt") is none
+  })
+}
+
+test "with a day, the summary and the exit code are that day's, and report.txt stays whole" {
+  (date, exit_code, ending) = each(
+    ("2027-01-07", 0, "0 turnarounds checked, 0 short, 0 undecided"),
+    ("2027-01-08", 1, "1 turnaround checked, 1 short, 0 undecided"),
+    ("2027-01-09", 1, "0 turnarounds checked, 0 short, 0 undecided; no calls that day"),
+  )
+  with_film(() => {
+    night = run_night(prints(early_call), " --day {date}")
+    expect night.exit_code == exit_code
+      and night.stdout.lines()[0] == "2 of 2 units fresh; {ending}"
+    expect read_file("film/out/{date}.txt")?.contains("{ending}.\n") == true
+    expect saved_report().contains("1 turnaround checked, 1 short, 0 undecided.\n")
+  })
+}
+
+test "with a day, a report or a sheet that can't be saved still has its own exit code" {
+  (in_the_way, exit_code) = each(("report.txt", 2), ("2027-01-08.txt", 2), ("sheets/main.json", 3))
+  with_film(() => {
+    write_file("film/out/{in_the_way}/x", "")
+    expect run_night(prints(late_call), " --day 2027-01-08").exit_code == exit_code
+    expect (read_file("film/out/2027-01-08.txt") is none) == (exit_code == 2)
+  })
+}
+
+test "nothing is run for a day that isn't a date" {
+  date = each("2027-02-29", "2027-1-8", "20270108", "20826", "tomorrow", "2027-01-08T00:00", "../x")
+  with_film(() => {
+    expect run_command("{merge_command} --day {date}").exit_code == 2 and Exec.calls.is_empty()
   })
 }
 

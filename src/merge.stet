@@ -1,4 +1,6 @@
 // Chooses the sheet that stands for each unit tonight, and checks the crew across all of them.
+import time { Date }
+import zone { Zone }
 import ./kept_sheets { Previous }
 import ./look_alikes
 import ./names { Name }
@@ -73,21 +75,56 @@ fn all_bookings(units: [UnitSheet], wraps: RealWraps) -> List<Booking> {
   }))
 }
 
+pub data Day { date: Date, has_calls: Bool }
+
+// With a `day`, the turnarounds are only that day's. The sheets stay whole, so that whoever is
+// shared between units, and whatever there is to chase, is the same on any date.
 pub data Merged {
   units: List<UnitSheet>,
   wraps: RealWraps,
   turnarounds: List<Turnaround>,
   look_alikes: List<List<Name>>,
+  day: Day? = none,
+}
+
+fn starts_on(call: Call, date: Date, time_zone: Zone) -> Bool {
+  time_zone.to_local(call.start).date == date
+}
+
+// Nothing is checked again, so the day's turnarounds run from wraps of any date.
+pub fn Merged.on(self, date: Date, time_zone: Zone) -> Merged {
+  claim result.turnarounds == @turnarounds.filter(it => starts_on(it.next.call, date, time_zone))
+  claim result.units == @units and result.look_alikes == @look_alikes
+  claim identical(result.wraps, @wraps)
+  claim result.day is some(day)
+    and day.date == date
+    and day.has_calls == any unit in @units {
+      any call in unit.calls() { starts_on(call, date, time_zone) }
+    }
+
+  has_calls = @units.any(unit => unit.calls().any(call => starts_on(call, date, time_zone)))
+  Merged {
+    units: @units,
+    wraps: @wraps,
+    turnarounds: @turnarounds.filter(it => starts_on(it.next.call, date, time_zone)),
+    look_alikes: @look_alikes,
+    day: Day { date, has_calls },
+  }
 }
 
 // The calls to list under the unit, with their real wraps.
-pub fn Merged.calls_of(self, unit: UnitSheet) -> List<Call> {
-  claim result.size == unit.calls().size
-  claim every at, call in unit.calls() {
-    is_rewrapped(result[at], call, @wraps.actual_for(unit.name, call))
+pub fn Merged.calls_of(self, unit: UnitSheet, time_zone: Zone) -> List<Call> {
+  claim if @day is some(day) {
+    of_day = unit.calls().filter(call => starts_on(call, day.date, time_zone))
+    @wraps.are_applied(result, unit.name, of_day)
+  } else {
+    @wraps.are_applied(result, unit.name, unit.calls())
   }
 
-  unit.calls().map(call => @wraps.applied_to(unit.name, call))
+  day = @day else return unit.calls().map(call => @wraps.applied_to(unit.name, call))
+  unit.calls()
+    .filter(call => starts_on(call, day.date, time_zone))
+    .map(call => @wraps.applied_to(unit.name, call))
 }
 
 // Someone who's called to `one` is also called to `other` before they can have had their rest.
@@ -108,7 +145,7 @@ spec fn are_competing(
 }
 
 pub fn merge(units: [UnitSheet], rules: RestRules, rows: [WrapRow] = []) -> Merged {
-  claim result.units == units
+  claim result.units == units and result.day is none
   claim identical(result.wraps, RealWraps(rows, units))
   claim result.turnarounds == turnarounds.check(all_bookings(units, result.wraps), rules)
   claim result.look_alikes == look_alikes.find(all_bookings(units, result.wraps))
@@ -153,8 +190,11 @@ pub spec fn Merged.is_all_clear(self) -> Bool {
   (every unit in @units { unit.standing is :fresh(_) })
     and @look_alikes.is_empty()
     and @wraps.unused.is_empty()
+    and (if @day is some(day) { day.has_calls })
     and every it in @turnarounds { it.verdict is not :short and it.verdict is not :unknown }
 }
+
+pub fn Merged.is_empty_day(self) -> Bool { @day is some(day) and not day.has_calls }
 
 // Whether the office has anything to chase before it prints.
 pub fn Merged.needs_attention(self) -> Bool {
@@ -163,5 +203,6 @@ pub fn Merged.needs_attention(self) -> Bool {
   @units.any(unit => unit.standing is not :fresh(_))
     or not @look_alikes.is_empty()
     or not @wraps.unused.is_empty()
+    or @is_empty_day()
     or @turnarounds.any(turnaround => turnaround.verdict != :enough)
 }

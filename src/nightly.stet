@@ -2,6 +2,7 @@
 import exec
 import io
 import logging
+import time { Date }
 import ./kept_sheets
 import ./merge { Merged, Standing, UnitSheet }
 import ./production { Production }
@@ -9,7 +10,14 @@ import ./rebuild { Rebuild }
 import ./report
 import ./wrap_rows { WrapRow }
 
-pub data Night { merged: Merged, kept_every_sheet: Bool }
+pub data Night { merged: Merged, one_day: Merged?, kept_every_sheet: Bool }
+
+// What the printed summary and the exit code are about.
+pub fn Night.asked_for(self) -> read Merged {
+  claim identical(result, @one_day else @merged)
+
+  if @one_day is some(day) { day } else { @merged }
+}
 
 fn log_outcome(unit: UnitSheet, errors: Str) {
   var fields: List<(LogLine, LogLine)> = [("unit", "{unit.name}")]
@@ -30,6 +38,10 @@ fn sheets_folder_in(out: Path) -> Path { "{out}/sheets" }
 fn report_file_in(out: Path) -> Path { "{out}/report.txt" }
 
 fn save_report(out: Path, text: Str) { io.save(report_file_in(out), text) }
+
+fn day_file_in(out: Path, date: Date) -> Path { "{out}/{date.text()}.txt" }
+
+fn save_day_report(out: Path, date: Date, text: Str) { io.save(day_file_in(out, date), text) }
 
 // A unit is fresh exactly if its own rebuild gave a sheet, and then it has that sheet.
 spec fn are_faithful(units: [UnitSheet], rebuilds: [Rebuild]) -> Bool {
@@ -61,7 +73,13 @@ spec fn are_kept_if_fresh(units: [UnitSheet], production: Production) -> Bool {
 }
 
 // The caller holds the lock on `out`.
-pub fn run(production: Production, builder: Setting?, out: Path, wraps: [WrapRow]) -> Night {
+pub fn run(
+  production: Production,
+  builder: Setting?,
+  out: Path,
+  wraps: [WrapRow],
+  day: Date?,
+) -> Night {
   claim before io.save(_, _) { rebuild.rebuild_all returned _ }
   claim before io.save(_, _) {
     every at in 0..production.units.size { rebuild.has_exited(at) }
@@ -73,14 +91,33 @@ pub fn run(production: Production, builder: Setting?, out: Path, wraps: [WrapRow
     result.merged == merge.merge(result.merged.units, production.rules, wraps)
   }
 
-  // What's saved is the report of that merge, and nothing else is saved but the kept sheets.
-  claim never uses io.save except [save_report, kept_sheets.keep]
-  claim save_report.calls.size <= 1
+  claim if succeeds {
+    if day is some(date) {
+      result.one_day == result.merged.on(date, production.time_zone)
+    } else {
+      result.one_day is none
+    }
+  }
+
+  // What's saved is the report of that merge, and then of the day that was asked for. Nothing else
+  // is saved but the kept sheets.
+  claim never uses io.save except [save_report, save_day_report, kept_sheets.keep]
+  claim save_report.calls.size <= 1 and save_day_report.calls.size <= 1
+  claim before save_day_report(_, date, _) { day == date and save_report returned _ }
+  claim before kept_sheets.keep(_, _, _) { save_report never called }
+  claim if succeeds {
+    any Clock.now() returned now {
+      any io.save(path, text, _) returned _ {
+        path == report_file_in(out) and text == report.render(result.merged, production, now).bytes
+      }
+    }
+  }
+
   claim if succeeds {
     any Clock.now() returned now {
       last io.save(path, text, _) returned _
-        and path == report_file_in(out)
-        and text == report.render(result.merged, production, now).bytes
+        and path == (if day is some(date) { day_file_in(out, date) } else { report_file_in(out) })
+        and text == report.render(result.asked_for(), production, now).bytes
     }
   }
 
@@ -145,6 +182,11 @@ pub fn run(production: Production, builder: Setting?, out: Path, wraps: [WrapRow
   }
 
   merged = merge.merge(units, production.rules, wraps)
-  save_report(out, report.render(merged, production, Clock.now()))
-  Night { merged, kept_every_sheet }
+  now = Clock.now()
+  save_report(out, report.render(merged, production, now))
+
+  date = day else return Night { merged, one_day: none, kept_every_sheet }
+  one_day = merged.on(date, production.time_zone)
+  save_day_report(out, date, report.render(one_day, production, now))
+  Night { merged, one_day, kept_every_sheet }
 }

@@ -22,21 +22,25 @@ table Ending | seconds: Int | code: Int | is_fresh: Bool {
 }
 
 // Each builder prints a whole sheet at once, with one call for `crew`, and then meets its ending.
-fn run_night(endings: [Ending], crew: Str) -> Night {
+fn run_night(endings: [Ending], crew: Str, day: Date? = none) -> Night {
   sheet = "crew,location,call,wrap\n{crew},Studio,2027-01-08 07:00,2027-01-08 19:00\n"
   for at, ending in endings {
     script = Script { steps: [:stdout(sheet), :sleep(1s * ending.seconds)], code: ending.code }
     Exec.register_once("builder", script, ["./film/{units[at]}.csv"])
   }
 
-  run(Production.parse(settings, "film"), "builder", "out", [])
+  run(Production.parse(settings, "film"), "builder", "out", [], day)
 }
 
 // std/children hears this once for each child, whereas it may wait for the same one twice.
 fn exits_so_far() -> Int { Exec.has_ended.calls.count(call => call.result == true) }
 
 test "nothing is written until every unit's builder has exited, however they end" {
-  _ = run_night([each(Ending.all), each(Ending.all), each(Ending.all)], "Ann")
+  _ = run_night(
+    [each(Ending.all), each(Ending.all), each(Ending.all)],
+    "Ann",
+    each(none, Date.of(2027, 1, 8)),
+  )
 
   // Every save begins with a draft, and ends by publishing it.
   expect Disk.publish called and io.exists("out/report.txt")

@@ -72,3 +72,9 @@ pub spec fn is_rewrapped(call: Call, planned: Call, actual: Moment?) -> Bool {
     and call.wrap == (actual else planned.wrap)
     and call.is_actual == (actual is not none or planned.is_actual)
 }
+
+// There's one call for each planned one, in the same order, with any real wrap.
+pub spec fn RealWraps.are_applied(self, calls: [Call], unit: Text, planned: [Call]) -> Bool {
+  calls.size == planned.size
+    and every at, call in planned { is_rewrapped(calls[at], call, @actual_for(unit, call)) }
+}

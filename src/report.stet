@@ -235,6 +235,7 @@ pub fn summary(merged: Merged) -> Text {
   text.add("{short.with_commas()} short, {unknown.with_commas()} undecided")
   if alike > 0 { text.add("; {alike.with_commas()} names to check") }
   if unused > 0 { text.add("; {unused.with_noun("wrap", "wraps")} to check") }
+  if merged.is_empty_day() { text.add("; no calls that day") }
   text
 }
 
@@ -262,8 +263,9 @@ fn heading(merged: Merged, production: Production, now: Moment) -> Text {
       + merged.look_alikes.flat_map(group => name_warning(group).bytes)
   )
 
+  date = merged.day.map(day => zone.format(" for %a %F", day.date.start_of_day())) else ""
   var text = """
-    DAILY CALL REPORT, merged {clock(now, production.time_zone)}
+    DAILY CALL REPORT{date}, merged {clock(now, production.time_zone)}
     {summary(merged)}.
     The minimum rest is {hours(1m * Int(production.rules.minimum_rest))}, after travel.
     A person's first call on these sheets has no wrap to be checked against.\n
@@ -337,7 +339,11 @@ pub fn render(merged: Merged, production: Production, now: Moment) -> Text {
     == heading(merged, production, now).bytes
       + turnaround_sections(merged, production).flat_map(section => section.text().bytes)
       + merged.units.flat_map(
-        unit => unit_section(unit, merged.calls_of(unit), production.time_zone).text().bytes
+        unit => unit_section(
+          unit,
+          merged.calls_of(unit, production.time_zone),
+          production.time_zone,
+        ).text().bytes
       )
 
   time_zone = production.time_zone
@@ -354,10 +360,10 @@ pub fn render(merged: Merged, production: Production, now: Moment) -> Text {
   for at, unit in merged.units {
     invariant text.bytes
       == middle + merged.units[..at].flat_map(
-        done => unit_section(done, merged.calls_of(done), time_zone).text().bytes
+        done => unit_section(done, merged.calls_of(done, time_zone), time_zone).text().bytes
       )
 
-    text.add(unit_section(unit, merged.calls_of(unit), time_zone).text())
+    text.add(unit_section(unit, merged.calls_of(unit, time_zone), time_zone).text())
   }
 
   text

@@ -1,3 +1,4 @@
+import time
 import ./sheets { Sheet }
 import ./wrap_rows
 
@@ -353,4 +354,49 @@ test "typed as the call, the earliest time isn't short, and a sooner one is" (
     sooner = earliest.plus(0s - 1m * minutes) else panic("that's a time")
     if turnaround_to(wrap, sooner, is_timed, there) is some(it) { expect it.verdict == :short }
   }
+}
+
+test "a day has the calls that start on it by the local clock, and the turnarounds that lead to them" {
+  main = sheet("""
+    Ann,Studio,2027-07-01 08:00,2027-07-01 20:00,
+    Bo,Studio,2027-07-07 23:59,2027-07-08 06:00,
+    Bo,Studio,2027-07-08 23:59,2027-07-09 06:00,
+    Bo,Studio,2027-07-09 00:00,2027-07-09 06:00,
+    """)
+  second = sheet("Ann,Quarry,2027-07-08 00:00,2027-07-08 12:00,")
+  splinter = sheet("Cy,Quarry,2027-07-01 08:00,2027-07-01 12:00,")
+  units = [
+    UnitSheet { name: "Main", standing: :fresh(main) },
+    UnitSheet { name: "Second", standing: :fresh(second) },
+    UnitSheet { name: "Splinter", standing: :stale(splinter, :timed_out) },
+  ]
+  date = time.Date.of(2027, 7, 8) else panic("that's a date")
+  one_day = merge.merge(units, film().rules).on(date, film().time_zone)
+
+  // Ann is shared, though she's on only one unit that day.
+  expect render(one_day, film(), tonight()) == """
+    DAILY CALL REPORT for Thu 2027-07-08, merged Thu 2027-01-07 21:00
+    2 of 3 units fresh; 2 turnarounds checked, 0 short, 0 undecided.
+    The minimum rest is 11h00, after travel.
+    A person's first call on these sheets has no wrap to be checked against.
+    CHASE BEFORE PRINTING: Splinter is stale.
+
+    SHORT TURNAROUNDS
+    None.
+
+    SHARED CREW WITH ENOUGH REST
+    Crew  Last wrap                  Next call                    Travel  Rest    Notes
+    Ann   Thu 2027-07-01 20:00 Main  Thu 2027-07-08 00:00 Second  0h45    147h15
+
+    UNIT Main: fresh, built Thu 2027-01-07 21:00
+    Crew  Call                  Wrap                  Location
+    Bo    Thu 2027-07-08 23:59  Fri 2027-07-09 06:00  Studio
+
+    UNIT Second: fresh, built Thu 2027-01-07 21:00
+    Crew  Call                  Wrap                  Location
+    Ann   Thu 2027-07-08 00:00  Thu 2027-07-08 12:00  Quarry
+
+    UNIT Splinter: STALE, from Thu 2027-01-07 21:00: the builder timed out
+    No calls.\n
+    """
 }
