@@ -44,7 +44,7 @@ fn calls_for(scenes: Str) -> List<Call> {
 fn short_turnarounds(calls: [Call]) -> List<Turnaround> {
   var travel = Travel.new()
   expect travel.add(name("Studio"), name("Quarry"), 45)
-  bookings = calls.map(call => Booking { unit: "Main", is_stale: false, call })
+  bookings = calls.map(call => Booking { unit: "Main", is_stale: false, position: 0, call })
   turnarounds.check(bookings, RestRules { minimum_rest: 660, travel })
     .filter(turnaround => turnaround.verdict == :short)
 }

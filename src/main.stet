@@ -114,6 +114,10 @@ fn merge(folder: Path, builder_program: Setting?, day: Date?) -> u8 {
   }
 
   Console.print(report.summary(night.asked_for()))
+  if night.one_day is some(one_day) {
+    for line in report.calls_to_push(one_day, film) { Console.print(line) }
+  }
+
   if not night.kept_every_sheet { return sheet_not_kept }
   if night.asked_for().needs_attention() { needs_attention } else { 0 }
 }

@@ -188,6 +188,29 @@ test "with a day, the summary and the exit code are that day's, and report.txt s
   })
 }
 
+test "a day's short turnarounds are printed in the order of their calls in the units' lists" {
+  second = """
+    {header}Bo\u{1b},Beach,2027-01-08 09:00,2027-01-08 19:00
+    ANN,Quarry,2027-01-08 07:00,2027-01-08 19:00
+    Bo,Studio,2027-01-07 12:00,2027-01-07 23:00
+    Cy,Studio,2027-01-08 05:00,2027-01-08 06:00
+    Bo\u{1b},Beach,2027-01-08 09:00,2027-01-08 19:00
+    Bo,Beach,2027-01-09 05:00,2027-01-09 19:00
+    """
+  lines = [
+    "Bo\u{fffd}, Second: not before 2027-01-08 10:00 plus travel",
+    "ANN, Second: not before 2027-01-08 07:45",
+    "Bo\u{fffd}, Second: not before 2027-01-09 06:00",
+  ]
+  with_film(() => {
+    expect run_night(prints(second)).stdout.lines().size == 1
+    expect run_night(prints(second), " --day 2027-01-08").stdout.cut('\n').1
+      == lines.map(line => "{line}\n").join("")
+    expect run_night(Script { code: 1 }, " --day 2027-01-08").stdout.cut('\n').1
+      == lines.map(line => "{line} (rests on stale times)\n").join("")
+  })
+}
+
 test "with a day, a report or a sheet that can't be saved still has its own exit code" {
   (in_the_way, exit_code) = each(("report.txt", 2), ("2027-01-08.txt", 2), ("sheets/main.json", 3))
   with_film(() => {

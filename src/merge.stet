@@ -68,11 +68,19 @@ fn all_bookings(units: [UnitSheet], wraps: RealWraps) -> List<Booking> {
 
   claim result.size == units.sum(unit => unit.calls().size)
 
-  units.flat_map(unit => unit.calls().map(call => Booking {
-    unit: unit.name,
-    is_stale: unit.standing is :stale(_, _),
-    call: wraps.applied_to(unit.name, call),
-  }))
+  var bookings = List<Booking>()
+  for unit in units {
+    for call in unit.calls() {
+      bookings.push(Booking {
+        unit: unit.name,
+        is_stale: unit.standing is :stale(_, _),
+        position: bookings.size,
+        call: wraps.applied_to(unit.name, call),
+      })
+    }
+  }
+
+  bookings
 }
 
 pub data Day { date: Date, has_calls: Bool }

@@ -242,6 +242,24 @@ pub fn summary(merged: Merged) -> Text {
 // It's a table of one cell, so that any control character is shown as it is in the units' lists.
 fn safe_line(text: Str) -> Text { unicode.format_table([[text]], []) }
 
+fn call_to_push(turnaround: Turnaround, production: Production) -> Text {
+  who = "{turnaround.next.call.crew.typed}, {turnaround.next.unit}"
+  mark = if turnaround.rests_on_stale_times { " (rests on stale times)" } else { "" }
+  safe_line("{who}: not before {earliest_call(turnaround, production)}{mark}").trim_suffix("\n")
+}
+
+// A line for each short turnaround, in the order of their calls in the units' lists.
+pub fn calls_to_push(merged: Merged, production: Production) -> List<Text> {
+  claim result.size == merged.turnarounds.count(it => it.verdict == :short)
+  claim every it in merged.turnarounds {
+    if it.verdict == :short { result.has(call_to_push(it, production)) }
+  }
+
+  var short = merged.turnarounds.filter(it => it.verdict == :short)
+  short.sort_by_int(it => it.next.position)
+  short.map(it => call_to_push(it, production))
+}
+
 fn wrap_warning(row: UnusedRow) -> Text {
   safe_line("CHECK WRAPS: line {row.line} wasn't used: {row.reason}.")
 }

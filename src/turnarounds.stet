@@ -6,8 +6,8 @@ import ./travel { Minutes, Travel }
 
 pub data RestRules { minimum_rest: Minutes, travel: Travel }
 
-// A call, with the sheet that it came from.
-pub data Booking { unit: Text, is_stale: Bool, call: Call }
+// A call, with the sheet that it came from. `position` counts through all the units' lists.
+pub data Booking { unit: Text, is_stale: Bool, position: Int, call: Call }
 
 // `unknown` means that the rest is enough only if the travel, whose time isn't known, is quick.
 pub table Verdict | severity: Int {

@@ -28,7 +28,7 @@ fn booked(
     wrap_location: name(place.name),
   }
 
-  Booking { unit: place.name, is_stale, call }
+  Booking { unit: place.name, is_stale, position: 0, call }
 }
 
 fn rests(bookings: [Booking]) -> List<(Duration, Verdict)> {
