@@ -1,7 +1,7 @@
 // These tests run the real main on a simulated machine.
 import exec { Script }
 import server/scenarios { CommandResult, read_file, run_command, start_command, write_file }
-import ./office_model { Office, Shifts, csv_of, model_settings }
+import ./office_model { Day, News, Office, Shifts, csv_of, date_of, model_settings }
 
 with scenarios
 
@@ -335,7 +335,8 @@ type Mishap = crashes | hangs | garbles
 
 // What one unit's builder prints, and what then goes wrong, if anything.
 data Attempt { shifts: Shifts, mishap: Mishap? }
-type Nights = List<[Attempt; 3]> where it.size <= 3
+data Night { attempts: [Attempt; 3], news: News, day: Day? }
+type Nights = List<Night> where it.size <= 3
 
 // The builder prints its sheet in two pieces, so that the units' output is interleaved.
 fn Attempt.script(self, unit: Int) -> Script {
@@ -360,13 +361,23 @@ test "night after night, the saved report and the exit code match a slow model" 
     write_file("film/production.json", model_settings)
     var office = Office {}
     for night in nights {
-      for unit, attempt in night {
+      for unit, attempt in night.attempts {
         Exec.register_once("builder", attempt.script(unit), ["./film/{unit}"])
         office.rebuild(unit, attempt.shifts, has_finished: attempt.mishap is none)
       }
 
-      exit_code = run_command(merge_command).exit_code
-      expect exit_code == office.expect_report(saved_report())
+      for heard in night.news { office.note_down(heard) }
+      if not office.entries.is_empty() { write_file("film/wraps.csv", office.wraps_csv()) }
+
+      options = night.day.map(day => " --day {date_of(day)}") else ""
+      run = run_command("{merge_command}{options}")
+      var expected = office.expect_report(saved_report(), none)
+      if night.day is some(day) {
+        saved = read_file("film/out/{date_of(day)}.txt") else panic("there's no report of the day")
+        expected = office.expect_report(saved, day)
+      }
+
+      expect (Int(run.exit_code), run.stdout) == expected
     }
   })
 }

@@ -41,7 +41,7 @@ pub data Shift {
 pub type Shifts = List<Shift> where it.size <= 3
 
 // A row of a sheet. Its times are in minutes from the start of Thursday 2027-01-07.
-data Row { unit: Int, shift: Shift, call: Int, wrap: Int }
+data Row { unit: Int, shift: Shift, call: Int, wrap: Int, is_actual: Bool = false }
 
 // Each row wraps at a minute of its own, since the spec doesn't say which of two tied wraps to
 // show. turnarounds.tests has the ties.
@@ -61,8 +61,19 @@ fn Row.crew(self) -> Text {
   if @shift.is_in_capitals { @shift.who.name.upper_ascii() } else { @shift.who.name }
 }
 
+fn Row.mark(self) -> Str {
+  if @is_actual { " (actual)" } else { "" }
+}
+
+// Days count from Thursday. With none, it's the whole report.
+pub type Day = Int where 0 <= it <= 2
+
+fn Row.is_on(self, day: Day?) -> Bool { day is none or day == @call / 1440 }
+
+pub fn date_of(day: Int) -> Text { "2027-01-0{7 + day}" }
+
 fn written(minute: Int) -> Text {
-  "2027-01-0{7 + minute / 1440} {(minute / 60 % 24).zero_pad(2)}:{(minute % 60).zero_pad(2)}"
+  "{date_of(minute / 1440)} {(minute / 60 % 24).zero_pad(2)}:{(minute % 60).zero_pad(2)}"
 }
 
 fn shown(minute: Int) -> Text {
@@ -82,15 +93,76 @@ pub fn csv_of(unit: Int, shifts: [Shift]) -> Text {
   "crew,location,call,wrap,wrap_location\n{lines.join("")}"
 }
 
+// A row of wraps.csv.
+data Entry { unit: Int, planned: Int, actual: Int, who: Person? }
+
+fn Entry.fits(self, row: Row) -> Bool {
+  @unit == row.unit and @planned == row.wrap and (@who is none or @who == row.shift.who)
+}
+
 // Each unit's last good sheet, and whether that's tonight's.
-pub data Office { sheets: [List<Row>?; 3] = [none, none, none], is_fresh: [Bool; 3] = [false; 3] }
+pub data Office {
+  sheets: [List<Row>?; 3] = [none, none, none],
+  is_fresh: [Bool; 3] = [false; 3],
+  entries: List<Entry> = [],
+}
 
 pub fn Office.rebuild(edit self, unit: Int, shifts: [Shift], has_finished: Bool) {
   @is_fresh[unit] = has_finished
   if has_finished { @sheets[unit] = rows_of(unit, shifts) }
 }
 
-data Check { title: Text, line: Text, is_listed: Bool }
+fn Office.planned(self) -> List<Row> { @sheets.flat_map(sheet => sheet else []) }
+
+pub type Whose = everyone | theirs | bos
+
+// What the office hears of the nth call on the sheets. It may have the wrong name or too early an
+// hour, and a later night's sheet may no longer have the call.
+pub data Heard { nth: u8, whose: Whose, hour: Hour }
+pub type News = List<Heard> where it.size <= 4
+
+// A real wrap keeps the planned one's minute, so there are still no ties.
+pub fn Office.note_down(edit self, heard: Heard) {
+  rows = @planned()
+  if rows.is_empty() { return }
+
+  row = rows[Int(heard.nth) % rows.size]
+  who: Person? = match heard.whose {
+    :everyone => none
+    :theirs => row.shift.who
+    :bos => Person.bo
+  }
+
+  @entries.push(Entry {
+    unit: row.unit,
+    planned: row.wrap,
+    actual: heard.hour * 60 + row.wrap % 60,
+    who,
+  })
+}
+
+pub fn Office.wraps_csv(self) -> Text {
+  lines = @entries.map(entry => {
+    times = "{written(entry.planned)},{written(entry.actual)}"
+    "{unit_names[entry.unit].upper_ascii()},{times},{entry.who?.name else ""}\n"
+  })
+
+  "unit,planned,actual,crew\n{lines.join("")}"
+}
+
+fn Office.can_use(self, entry: Entry) -> Bool {
+  fitted = @planned().filter(row => entry.fits(row))
+  not fitted.is_empty() and fitted.all(row => row.call < entry.actual)
+}
+
+fn Office.as_wrapped(self, row: Row) -> Row {
+  fitting = @entries.filter(entry => entry.fits(row) and @can_use(entry))
+  entry = fitting.last_where(entry => entry.who is not none) else fitting.last() else return row
+  Row { ..row, wrap: entry.actual, is_actual: true }
+}
+
+// `advice` is the line that's printed with --day, if it's short.
+data Check { next: Row, title: Text, line: Text, is_listed: Bool, advice: Text }
 
 fn Office.check(self, rows: [Row], at: Int) -> Check? {
   next = rows[at]
@@ -108,7 +180,8 @@ fn Office.check(self, rows: [Row], at: Int) -> Check? {
     notes.push("no travel time from {last.shift.to.name} to {next.shift.from.name}")
   }
 
-  if (earlier + [next]).any(row => not @is_fresh[row.unit]) { notes.push("rests on stale times") }
+  is_marked = (earlier + [next]).any(row => not @is_fresh[row.unit])
+  if is_marked { notes.push("rests on stale times") }
 
   figures = if travel is some(minutes) {
     "{span(minutes)} {span(rest)}"
@@ -116,14 +189,19 @@ fn Office.check(self, rows: [Row], at: Int) -> Check? {
     "? at most {span(rest)}"
   }
 
-  due = written(last.wrap + (travel else 0) + 600)
-  earliest = if rest >= 600 { "" } else if travel is none { "{due} plus travel " } else { "{due} " }
-  times = "{shown(last.wrap)} {unit_names[last.unit]} {shown(next.call)} {unit_names[next.unit]}"
+  caveat = if travel is none { " plus travel" } else { "" }
+  due = "{written(last.wrap + (travel else 0) + 600)}{caveat}"
+  earliest = if rest < 600 { "{due} " } else { "" }
+  mark = if is_marked { " (rests on stale times)" } else { "" }
+  wrapped = "{shown(last.wrap)} {unit_names[last.unit]}{last.mark()}"
+  times = "{wrapped} {shown(next.call)} {unit_names[next.unit]}"
   is_shared = rows.any(row => row.shift.who == next.shift.who and row.unit != next.unit)
   Check {
+    next,
     title: if rest < 600 { short } else if travel is none { undecided } else { enough },
     line: "{next.crew()} {times} {earliest}{figures} {notes.join("; ")}".trim(),
     is_listed: rest < 600 or travel is none or is_shared,
+    advice: "{next.crew()}, {unit_names[next.unit]}: not before {due}{mark}\n",
   }
 }
 
@@ -154,12 +232,23 @@ fn expect_names_to_check(report: Str, rows: [Row]) -> Int {
   2
 }
 
-// Checks a night's report, and returns the exit code that the night should have had.
-pub fn Office.expect_report(self, report: Str) -> Int {
-  var rows = List<Row>()
+// Checks the warnings about wraps, and returns how many there should be.
+fn Office.expect_wraps_to_check(self, report: Str) -> Int {
+  for at, entry in @entries {
+    expect report.contains("\nCHECK WRAPS: line {at + 2} wasn't used: ") == not @can_use(entry)
+  }
+
+  unused = @entries.count(entry => not @can_use(entry))
+  expect report.count("CHECK WRAPS") == unused
+  unused
+}
+
+// Checks the whole report or a day's. Returns the exit code and the output of a run that asks for
+// it.
+pub fn Office.expect_report(self, report: Str, day: Day?) -> (Int, Text) {
+  rows = @planned().map(row => @as_wrapped(row))
   for unit, name in unit_names {
-    own = @sheets[unit] else []
-    rows.extend(own)
+    own = rows.filter(row => row.unit == unit and row.is_on(day))
     status = if @is_fresh[unit] {
       "fresh"
     } else if @sheets[unit] is none {
@@ -172,11 +261,14 @@ pub fn Office.expect_report(self, report: Str) -> Int {
     expect report.contains("CHASE BEFORE PRINTING: {name} ") == not @is_fresh[unit]
     expect lines_under(report, "UNIT {name}:") == own.map(row => {
       moved = if row.shift.to == row.shift.from { "" } else { " to {row.shift.to.name}" }
-      "{row.crew()} {shown(row.call)} {shown(row.wrap)} {row.shift.from.name}{moved}"
+      "{row.crew()} {shown(row.call)} {shown(row.wrap)}{row.mark()} {row.shift.from.name}{moved}"
     })
   }
 
-  checks = List.filled_by(rows.size, at => @check(rows, at)).filter_map(check => check)
+  checks = List
+    .filled_by(rows.size, at => @check(rows, at))
+    .filter_map(check => check)
+    .filter(check => check.next.is_on(day))
   for title in [short, undecided, enough] {
     listed = checks.filter(check => check.title == title and check.is_listed)
     expect lines_under(report, title).sorted() == listed.map(check => check.line).sorted()
@@ -185,12 +277,23 @@ pub fn Office.expect_report(self, report: Str) -> Int {
   fresh = @is_fresh.count(it => it)
   shorts = checks.count(check => check.title == short)
   unknowns = checks.count(check => check.title == undecided)
-  expect report.contains("\n{fresh} of 3 units fresh; {checks.size} turnaround")
+  names = expect_names_to_check(report, rows)
+  wraps = @expect_wraps_to_check(report)
+  is_day_off = day is not none and not rows.any(row => row.is_on(day))
 
-  to_check = expect_names_to_check(report, rows)
-  ending = "undecided{if to_check > 0 { "; {to_check} names to check" } else { "" }}"
-  expect report.contains(
-    " checked, {shorts} short, {unknowns} {ending}.\nThe minimum rest is 10h00,"
-  )
-  if fresh == 3 and shorts + unknowns + to_check == 0 { 0 } else { 1 }
+  var summary = "{fresh} of 3 units fresh; {checks.size} turnaround"
+  if checks.size != 1 { summary.add("s") }
+  summary.add(" checked, {shorts} short, {unknowns} undecided")
+  if names > 0 { summary.add("; {names} names to check") }
+  if wraps > 0 {
+    summary.add("; {wraps} wrap{if wraps > 1 { "s" } else { "" }} to check")
+  }
+
+  if is_day_off { summary.add("; no calls that day") }
+  expect report.contains("\n{summary}.\nThe minimum rest is 10h00,")
+
+  advice =
+    checks.filter(check => day is not none and check.title == short).map(check => check.advice)
+  is_clear = fresh == 3 and shorts + unknowns + names + wraps == 0 and not is_day_off
+  (if is_clear { 0 } else { 1 }, "{summary}\n{advice.join("")}")
 }
