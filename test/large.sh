@@ -46,3 +46,13 @@ awk 'BEGIN {
 }' > film/a
 timeout 50 "$PROGRAM" merge film --builder cat > out 2> err || true
 grep -qx '1 of 1 unit fresh; 0 turnarounds checked, 0 short, 0 undecided; 100,000 names to check' out
+
+# Nor must real wraps, even if every row fits every call, or fits none.
+echo 'crew,location,call,wrap' > film/a
+yes 'TBC,Studio,2027-01-08 07:00,2027-01-08 19:00' | head -n 100000 >> film/a
+echo 'unit,planned,actual,crew' > film/wraps.csv
+yes 'A,2027-01-08 19:00,2027-01-08 21:30,' | head -n 100000 >> film/wraps.csv
+yes 'A,2027-01-08 19:00,2027-01-08 22:00,Ann' | head -n 100000 >> film/wraps.csv
+timeout 50 "$PROGRAM" merge film --builder cat --day 2027-01-08 > out 2> err || true
+grep -q '; 99,999 turnarounds checked, 99,999 short, 0 undecided; 100,000 wraps to check$' out
+[ "$(grep -cx 'TBC, A: not before 2027-01-09 08:30' out)" = 99999 ]
