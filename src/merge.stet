@@ -152,7 +152,7 @@ spec fn are_competing(
   }
 }
 
-pub fn merge(units: [UnitSheet], rules: RestRules, rows: [WrapRow] = []) -> Merged {
+pub fn merge(take units: List<UnitSheet>, rules: RestRules, rows: [WrapRow] = []) -> Merged {
   claim result.units == units and result.day is none
   claim identical(result.wraps, RealWraps(rows, units))
   claim result.turnarounds == turnarounds.check(all_bookings(units, result.wraps), rules)
