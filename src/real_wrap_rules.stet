@@ -78,3 +78,50 @@ pub spec fn RealWraps.are_applied(self, calls: [Call], unit: Text, planned: [Cal
   calls.size == planned.size
     and every at, call in planned { is_rewrapped(calls[at], call, @actual_for(unit, call)) }
 }
+
+spec fn aims_at(target: Target, unit: Text, call: Call) -> Bool {
+  target.unit == unit
+    and target.planned == call.wrap
+    and (target.crew is none or target.crew == call.crew.key)
+}
+
+spec fn Starts.cover(self, unit: Text, calls: [Call]) -> Bool {
+  every call in calls {
+    every target: Target {
+      if aims_at(target, unit, call) { @latest.get(target) is some(start) and call.start <= start }
+    }
+  }
+}
+
+spec fn Starts.are_from(self, units: [UnitSheet]) -> Bool {
+  every target, start in @latest {
+    any unit in units {
+      any call in unit.calls() { aims_at(target, unit.name, call) and call.start == start }
+    }
+  }
+}
+
+spec fn Starts.are_of(self, units: [UnitSheet]) -> Bool {
+  @are_from(units) and every unit in units { @cover(unit.name, unit.calls()) }
+}
+
+spec fn is_for(row: WrapRow, target: Target, units: [UnitSheet]) -> Bool {
+  row.reading is :valid(wrap) and is_usable(wrap, units) and target_of(wrap) == target
+}
+
+// Each target that has a usable row has the time of its last.
+spec fn are_the_last(actuals: Map<Target, Moment>, rows: [WrapRow], units: [UnitSheet]) -> Bool {
+  (every row in rows {
+    if row.reading is :valid(wrap) and is_usable(wrap, units) { actuals.has(target_of(wrap)) }
+  })
+    and every target, actual in actuals {
+      any at, row in rows {
+        is_for(row, target, units)
+          and row.reading is :valid(wrap)
+          and wrap.actual == actual
+          and every other_at, other in rows {
+            if is_for(other, target, units) { other_at <= at }
+          }
+      }
+    }
+}

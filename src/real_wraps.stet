@@ -22,14 +22,28 @@ fn for_everyone(unit: Str, call: Call) -> Target { Target { unit, planned: call.
 type Starts { latest: Map<Target, Moment> = Map() }
 
 fn Starts.add(edit self, take target: Target, start: Moment) {
+  claim @latest.get(target) == max((old @latest).get(target) else start, start)
+  claim every other: Target {
+    if other != target { @latest.get(other) == (old @latest).get(other) }
+  }
+
   edit latest = @latest.get_or_insert(target, start)
   latest = max(latest, start)
 }
 
 fn Starts.of(units: [UnitSheet]) -> Starts {
+  claim result.are_of(units)
+
   var starts = Starts {}
-  for unit in units {
-    for call in unit.calls() {
+  for at, unit in units {
+    invariant starts.are_from(units)
+    invariant every earlier in units[..at] { starts.cover(earlier.name, earlier.calls()) }
+
+    for done, call in unit.calls() {
+      invariant starts.are_from(units)
+      invariant every earlier in units[..at] { starts.cover(earlier.name, earlier.calls()) }
+      invariant starts.cover(unit.name, unit.calls()[..done])
+
       starts.add(by_name(unit.name, call), call.start)
       starts.add(for_everyone(unit.name, call), call.start)
     }
@@ -40,6 +54,10 @@ fn Starts.of(units: [UnitSheet]) -> Starts {
 
 // Returns none if the wrap can be used.
 fn Starts.problem_with(self, wrap: RealWrap) -> Text? {
+  claim every units: List<UnitSheet> {
+    if @are_of(units) { (result is none) == is_usable(wrap, units) }
+  }
+
   latest = @latest.get(target_of(wrap)) else {
     whose = wrap.crew.map(name => " for {name.typed}") else ""
     return "no call{whose} on {wrap.unit}'s sheet wraps at the planned time"
@@ -77,7 +95,10 @@ pub fn RealWraps.new(rows: [WrapRow], units: [UnitSheet]) -> RealWraps {
   if rows.is_empty() { return RealWraps { actuals, unused } }
 
   starts = Starts.of(units)
-  for row in rows {
+  for at, row in rows {
+    invariant are_listed_rightly(unused, rows[..at], units)
+    invariant are_the_last(actuals, rows[..at], units)
+
     match row.reading {
       :invalid(reason) => unused.push(UnusedRow { line: row.line, reason })
       :valid(wrap) => if starts.problem_with(wrap) is some(reason) {

@@ -22,7 +22,7 @@ spec fn micros_of_rest(last: Call, next: Call, travel: Int) -> Int {
   max(next.start.micros() - (last.wrap.micros() + travel * 60_000_000), -(1 << 60))
 }
 
-// A Moment stops at about the year 20,000, which they can't reach either.
+// This takes in all of those years, and is well short of where a Moment stops.
 spec fn is_in_range(moment: Moment) -> Bool { moment.micros() < 1 << 58 }
 
 // The travel, the rest and the verdict are the right ones for the turnaround's own wrap and call.
