@@ -16,7 +16,8 @@
    builder printed is merged or kept, and it keeps its previous sheet.
 5. A check that involves a stale sheet is still made, and is marked as resting on stale times.
 6. The report is written only after every unit's rebuild has exited.
-7. A schedule that the built-in builder accepts never gives a call of more than 24 hours, as written.
+7. A schedule that the built-in builder accepts never gives a call of more than 24 hours, as
+   written.
 8. Crew names that look alike never pass with exit code 0, and the warning never changes a call or a
    turnaround.
 9. Every real wrap is used, beaten by another row, or listed to check. None changes a kept sheet.
@@ -65,7 +66,7 @@
 - A row that's left out beats no other. Its `actual` is tested against every call that it fits, even
   one for which another row would beat it. Rows to check are listed in the file's order.
 - A wrap is marked "(actual)" even if it's the same as the planned one.
-- The earliest call is measured from the one wrap that its turnaround shows, with that wrap's travel.
-  If it's too late to be typed, it's given as "the year 10000".
+- The earliest call is measured from the one wrap that its turnaround shows, with that wrap's
+  travel. If it's too late to be typed, it's given as "the year 10000".
 - A day's report is saved after the whole one, and not at all if that fails. Only another run for
   that day replaces it.

@@ -11,20 +11,37 @@ It runs on Linux.
 
     stet release -o out/callmerge
     out/callmerge merge example        # writes example/out/report.txt
+    out/callmerge merge example --day 2027-01-08      # and example/out/2027-01-08.txt
     out/callmerge build example/schedules/main.csv    # prints one unit's sheet
 
 `merge` prints a summary, and logs each unit's outcome to standard error. The example's report has:
 
     SHORT TURNAROUNDS
-    Crew     Last wrap                  Next call                    Travel  Rest   Notes
-    Ann Lee  Thu 2027-01-07 20:00 Main  Fri 2027-01-08 07:00 Second  0h45    10h15
+    Crew     Last wrap                  Next call                    Earliest call     Travel  Rest   Notes
+    Ann Lee  Thu 2027-01-07 20:00 Main  Fri 2027-01-08 07:00 Second  2027-01-08 07:45  0h45    10h15
+
+**The earliest call** is the first time that, typed as the call, would leave the minimum rest after
+that wrap and the travel. A call in the hour that the clocks repeat is read as the earlier one, so
+someone who's only rested the second time round waits until that hour is over. If the travel isn't
+listed, none is counted, and the time is followed by "plus travel".
 
 | Exit code | Meaning |
 |-|-|
-| 0 | Every sheet is fresh, no turnaround is short or undecided, and no names look alike |
+| 0 | Every sheet is fresh, no turnaround is short or undecided, and there are no names or wraps to check |
 | 1 | The report has something to chase |
-| 2 | It couldn't run, or couldn't save the report. Any report that's there may be an old one |
+| 2 | It couldn't run, or couldn't save a report. Any report that's there may be an old one |
 | 3 | The report is saved, but a fresh sheet couldn't be kept for later nights |
+
+**With `--day DATE`,** `merge` does all the same, and also saves out/DATE.txt. That has only the
+calls that start on that date in the production's time zone, and the turnarounds that lead to them,
+from wraps of any date. The summary and the exit code are then the day's, and a line follows for
+each of its short turnarounds, in the order of the units' lists:
+
+    Ann Lee, Second: not before 2027-01-08 07:45
+
+A marked one ends "(rests on stale times)". Stale or missing sheets, and names and wraps to check,
+count whatever their date. A date on which no call starts is something to chase too, and the summary
+ends "; no calls that day".
 
 **Crew names that look alike** stay two people, so the night between them isn't checked. The office
 is told at the end of the report's heading, and the summary counts the names:
@@ -62,15 +79,44 @@ to exit with 0 after printing CSV with the columns `crew`, `location`, `call` an
 `wrap_location` if people move. Each row is one person, even if the name has a comma or a line
 break.
 
-**Headings** in schedules and sheets match ignoring case, spaces, hyphens and underscores, so
-`Wrap Location` is `wrap_location`. Two headings for one of these columns make the file invalid. Any
-other column is ignored.
+**wraps.csv,** if there is one, has the times at which people really wrapped:
 
-**out/** gets report.txt, and each unit's last good sheet in sheets/.
+    unit,planned,actual,crew
+    Main,2027-01-07 20:00,2027-01-07 21:30,
+    Main,2027-01-07 20:00,2027-01-07 22:00,Ann Lee
+
+- A row fits that unit's calls whose wrap on the sheet, fresh or stale, is `planned`. That's
+  everyone's, unless the optional `crew` column has one person's name. Blank rows are skipped.
+- `actual` replaces their wrap in every check and report, where it's marked "(actual)". Kept sheets
+  stay as built, so deleting the row undoes it.
+- For each call, a named row beats a blank one. Between rows of one kind, the last counts.
+- A row is left out whole if it fits no call, has a missing or invalid value, or its `actual` isn't
+  after the start of every call that it fits. The heading then has `CHECK WRAPS: line 3 wasn't
+  used:` and the reason, and the summary counts it. So when a day is taken out of a schedule, or its
+  wrap is changed there, delete its rows too.
+- If the file can't be read as CSV with those columns, the exit code is 2, and nothing is built or
+  saved. Each row needs a cell for every column, so keep the comma before a blank `crew`.
+
+**Headings** in schedules, sheets and wraps.csv match ignoring case, spaces, hyphens and
+underscores, so `Wrap Location` is `wrap_location`. Two headings for one of these columns make the
+file invalid. Any other column is ignored.
+
+**out/** gets report.txt, any day's report, and each unit's last good sheet in sheets/.
 
 ## What's proved
 The proofs run from what std/children reports of each builder to the text that's handed to the disk.
-They take the settings and each sheet's calls as they were read, and names as they were matched.
+They take the settings, each sheet's calls and the rows of wraps.csv as they were read, and names as
+they were matched.
+
+**Real wraps**
+- A row is listed to check exactly when it was read as invalid, fits no call, or isn't after the
+  start of every call that it fits. The heading then has a warning for it, and the night is not all
+  clear.
+- Of the other rows that fit a call, the last named one gives its wrap, or else the last blank one.
+  That's the wrap that's checked and listed, and it's marked. A call that none fits keeps its own.
+  Nothing else about a call changes, and nobody wraps before they're called.
+- The file is passed over only if it's missing. Reading its rows, and the reasons that are given,
+  are only tested.
 
 **Turnarounds**
 - Each runs from that person's latest earlier wrap on any unit. Its travel is the listed time from
@@ -79,9 +125,23 @@ They take the settings and each sheet's calls as they were read, and names as th
   is known, and undecided if not. Of wraps at the same time, the one with the worst verdict counts.
 - Every call that starts after another of theirs gets one. Anyone with two different calls that
   overlap, or that are closer than the minimum rest, has a short one.
-- The calls that are checked are just those on the fresh and stale sheets, each under its own unit.
+- The calls that are checked are just those on the fresh and stale sheets, each under its own unit
+  and with any real wrap.
 - A turnaround is marked if its call, or any earlier call of that person's, is on a stale sheet.
   It's never marked unless one of their calls that starts no later is on one.
+
+**The earliest call.** The moment at which someone counts as rested is exact: a call from then on
+isn't short after that wrap, and any sooner one is. The time that's found for it is never before
+that moment, when it's read as a call. That it's the first such time, and how it's written, is only
+tested.
+
+**One day**
+- Its turnarounds are exactly the whole night's whose calls start on that date, unchanged. Each unit
+  lists exactly its calls that start then. Its sheets, and names and wraps to check, are the
+  night's.
+- Its report is saved after the whole one, and only for the date that was asked for.
+- Each of its short turnarounds has one line to print. Their words and order, and that they're
+  printed, are only tested. So is finding a call's date in the time zone.
 
 **Names that look alike**
 - Any two on the merged sheets are listed in one group, and the night is then not all clear. A group
@@ -110,7 +170,7 @@ and writing the calls as CSV is only tested.
 **The report**
 - What's saved is the report of tonight's merge. It has one section for each unit, with one row for
   each of that unit's calls and no others. The title says fresh, STALE or NO SHEET as the unit is,
-  and the heading names each stale unit.
+  and the heading names each stale unit. The same goes for a day's report and that day's calls.
 - Every short or undecided turnaround has a row under that title, and so does every other one of a
   person who's on two units. Nothing else is listed there. A row has the turnaround's own times,
   travel and rest, and says "rests on stale times" exactly when it's marked.
@@ -118,18 +178,21 @@ and writing the calls as CSV is only tested.
   only tested.
 
 **The exit code** of a `merge` that saves its report is 3 if a fresh sheet couldn't be kept.
-Otherwise it's 0 exactly when every sheet is fresh, no turnaround is short or undecided and no names
-look alike, and 1 if not. It's 2 only if out/ can't be locked, the settings can't be read or the
-night's work fails. That a night works at all is only tested.
+Otherwise it's 0 exactly when every sheet is fresh, no turnaround is short or undecided and there
+are no names or wraps to check, and 1 if not. With `--day`, only that day's turnarounds count, and 0
+also needs a call that day. It's 2 only if out/ can't be locked, the settings or wraps.csv can't be
+read or the night's work fails. That a night works at all is only tested.
 
 ## What's only tested
 One test runs the whole command for several nights, with builders that crash, hang and garble, and
-compares each saved report and exit code with a slow model's. These have only tests:
+with real wraps and `--day`. It compares each saved report, the output and the exit code with a slow
+model's. These have only tests:
 - The real children: the command that's run, and that they're stopped in time and leave nothing
   running.
 - That a good build always ends up as a fresh sheet. Only the last step, from a clean exit and valid
   output to a sheet, is proved.
-- Reading the settings, schedules and sheets, and the rest of the built-in builder.
+- Reading the command line, settings, schedules, sheets and wraps.csv, and the rest of the built-in
+  builder.
 - Matching names, and changes of the clocks.
 - That no call gets two turnarounds, and which of two tied wraps with the same verdict is shown.
 - The report's layout, column headings, other notes and summary line, and the log.
