@@ -91,9 +91,9 @@ break.
   stay as built, so deleting the row undoes it.
 - For each call, a named row beats a blank one. Between rows of one kind, the last counts.
 - A row is left out whole if it fits no call, has a missing or invalid value, or its `actual` isn't
-  after the start of every call that it fits. The heading then has `CHECK WRAPS: line 3 wasn't
-  used:` and the reason, and the summary counts it. So when a day is taken out of a schedule, or its
-  wrap is changed there, delete its rows too.
+  after the start of every call that it fits. The summary counts it, and the heading has
+  `CHECK WRAPS: line 3 wasn't used:` and the reason. So when a day is taken out of a schedule, or
+  its wrap is changed there, delete its rows too.
 - If the file can't be read as CSV with those columns, the exit code is 2, and nothing is built or
   saved. Each row needs a cell for every column, so keep the comma before a blank `crew`.
 
@@ -132,8 +132,8 @@ they were matched.
 
 **The earliest call.** The moment at which someone counts as rested is exact: a call from then on
 isn't short after that wrap, and any sooner one is. The time that's found for it is never before
-that moment, when it's read as a call. That it's the first such time, and how it's written, is only
-tested.
+that moment, when it's read as a call. That it's the first such time, and the one that's shown, is
+only tested.
 
 **One day**
 - Its turnarounds are exactly the whole night's whose calls start on that date, unchanged. Each unit
