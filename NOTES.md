@@ -1,9 +1,9 @@
 # Notes
 
 ## Open questions about the spec
-- Is a row of wraps.csv with too few or too many cells a row to check, or a file that can't be read?
-  For now it's the file, as on a sheet: exit code 2, with the line's number. Nobody can tell which
-  cell was lost, and a row that lost its name would pass for everyone's.
+- Should a unit that `--only` skips count as fresh even if its last rebuild failed? For now it
+  doesn't, since rules 4 and 5 outrank that: it stays stale until it's rebuilt. Otherwise correcting
+  Second would wipe the warning to chase Main, and the marks on its checks, from the report.
 
 ## Rules that must always hold
 1. A turnaround is flagged exactly when the time from the person's latest wrap on any unit, less
@@ -13,7 +13,8 @@
    without the report flagging them.
 3. Every crew call on every sheet appears once in the report, under its own unit.
 4. A unit whose builder crashed or timed out is never shown as freshly built. Nothing that its
-   builder printed is merged or kept, and it keeps its previous sheet.
+   builder printed is merged or kept, and it keeps its previous sheet. Skipping it on a later run
+   doesn't make it fresh.
 5. A check that involves a stale sheet is still made, and is marked as resting on stale times.
 6. The report is written only after every unit's rebuild has exited.
 7. A schedule that the built-in builder accepts never gives a call of more than 24 hours, as
@@ -24,6 +25,8 @@
 10. A day's report has exactly the whole report's calls and turnarounds for that date, with the same
     rest, verdict and stale mark. Rules 2 and 3 are about the whole report, which is always saved.
 11. A call at its earliest time isn't short after that wrap, and any sooner one is.
+12. With `--only`, no other unit's builder is started.
+13. A skipped unit's kept sheet keeps its calls, and the time when it was built.
 
 ## Other rules
 - Only wraps on the merged sheets are checked, so a person's first call on them has no turnaround,
@@ -55,6 +58,10 @@
   even if its column isn't used. Blank headings may be repeated.
 - A stale sheet is the unit's last good one, however old, with its own dates. The report says when
   it was built. A unit with none that can be read is listed as NO SHEET.
+- A skipped unit's sheet counts as fresh however old it is, unless its last rebuild failed. If the
+  note of a failure can't be read, the unit is stale. If it can't be saved or removed, that's logged,
+  and the exit code doesn't change.
+- Giving `--only` twice is refused, since the first unit would be skipped unnoticed.
 - A sheet that an earlier version kept with two headings for one column still serves as a stale one
   (rule 4). It's read as it was then, with `wrap_location` and not `Wrap Location`.
 - Turnarounds with enough rest are listed only for people who are on more than one unit. In a day's
@@ -62,7 +69,8 @@
 - A unit's calls are listed in its builder's order.
 - Two runs on the same folder take turns. Each reads the settings and wraps.csv when its turn comes.
 - A row of wraps.csv is blank if all its cells are, however many it has, even above the header. A
-  file with no header can't be read, even if it's empty.
+  file with no header can't be read, even if it's empty. Nor can one with any other row that has
+  too few or too many cells.
 - A row that's left out beats no other. Its `actual` is tested against every call that it fits, even
   one for which another row would beat it. Rows to check are listed in the file's order.
 - A wrap is marked "(actual)" even if it's the same as the planned one.
