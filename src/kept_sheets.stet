@@ -1,4 +1,5 @@
-// Each unit's last good sheet, which is kept for a night on which its rebuild fails.
+// Each unit's last good sheet, which is kept for a night on which its rebuild fails or is skipped,
+// and a note of whether a rebuild has failed since.
 import io
 import json { Json }
 import unicode
@@ -88,4 +89,23 @@ pub fn previous(unit: Name, folder: Path, time_zone: Zone) -> Previous {
   }
 
   :found(sheet)
+}
+
+// It has a file of its own, so that a failure never touches the sheet, even one that can't be read.
+fn note_of(unit: Name, folder: Path) -> Path { "{folder}/{unit.key}.failed" }
+
+pub fn note_failure(unit: Name, reason: Str, folder: Path) {
+  io.save(note_of(unit, folder), reason)
+}
+
+pub fn forget_failure(unit: Name, folder: Path) { io.remove(note_of(unit, folder)) }
+
+// Returns why the unit's last rebuild failed, or none if it didn't.
+pub fn last_failure(unit: Name, folder: Path) -> Text? {
+  note = io.read(note_of(unit, folder)) catch e {
+    if e.reason is :missing { return none }
+    return "its last rebuild may have failed: {e}"
+  }
+
+  note.utf8_lossy()
 }

@@ -85,3 +85,26 @@ test "a kept sheet's Wrap Location is read as a fresh one's is" {
   expect previous(unit("Main"), "sheets", Zone.new_utc()) is :found(found)
     and found.calls.map(call => call.wrap_location.typed) == ["Studio"]
 }
+
+test "a failure is remembered for its own unit until it's forgotten, and leaves the sheet alone" {
+  utc = Zone.new_utc()
+  sheet = Sheet.parse("crew,location,call,wrap", Moment.epoch(), utc)
+  io.make_folders("sheets")
+  keep(unit("Main"), sheet, "sheets")
+  keep(unit("Main.failed"), sheet, "sheets")
+  expect last_failure(unit("Main"), "sheets") is none
+
+  note_failure(unit("Main"), "it hung", "sheets")
+  expect last_failure(unit("MAIN"), "sheets") == "it hung"
+  expect last_failure(unit("Main.failed"), "sheets") is none
+  expect previous(unit("Main"), "sheets", utc) == :found(sheet)
+
+  forget_failure(unit("main"), "sheets")
+  expect last_failure(unit("Main"), "sheets") is none
+  expect previous(unit("Main"), "sheets", utc) == :found(sheet)
+}
+
+test "a note that can't be read isn't taken for a rebuild that worked" {
+  io.make_folders("sheets/main.failed")
+  expect last_failure(unit("Main"), "sheets")?.contains("may have failed") == true
+}

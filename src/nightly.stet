@@ -5,8 +5,9 @@ import logging
 import time { Date }
 import ./kept_sheets
 import ./merge { Merged, Standing, UnitSheet }
+import ./names { Name }
 import ./production { Production }
-import ./rebuild { Rebuild }
+import ./rebuild { Failure, Rebuild }
 import ./report
 import ./wrap_rows { WrapRow }
 
@@ -42,6 +43,19 @@ fn save_report(out: Path, text: Str) { io.save(report_file_in(out), text) }
 fn day_file_in(out: Path, date: Date) -> Path { "{out}/{date.text()}.txt" }
 
 fn save_day_report(out: Path, date: Date, text: Str) { io.save(day_file_in(out, date), text) }
+
+// The notes are for a later run that skips the unit, so tonight's goes on whatever happens to them.
+fn note_failure(unit: Name, failure: Failure, folder: Path) {
+  kept_sheets.note_failure(unit, failure.reason(), folder) catch e {
+    logging.error("failure not noted", [("unit", "{unit.typed}"), ("reason", "{e}")])
+  }
+}
+
+fn forget_failure(unit: Name, folder: Path) {
+  kept_sheets.forget_failure(unit, folder) catch e {
+    logging.error("old failure still noted", [("unit", "{unit.typed}"), ("reason", "{e}")])
+  }
+}
 
 // A unit is fresh exactly if its own rebuild gave a sheet, and then it has that sheet.
 spec fn are_faithful(units: [UnitSheet], rebuilds: [Rebuild]) -> Bool {
@@ -85,7 +99,8 @@ pub fn run(
     every at in 0..production.units.size { rebuild.has_exited(at) }
   }
 
-  claim never uses files except [files.read, io.make_folders, io.save, exec.start]
+  claim never uses files except [files.read, io.make_folders, io.save, io.remove, exec.start]
+  claim never uses io.remove except [kept_sheets.forget_failure]
   claim if succeeds { save_report returned _ }
   claim if succeeds {
     result.merged == merge.merge(result.merged.units, production.rules, wraps)
@@ -100,8 +115,13 @@ pub fn run(
   }
 
   // What's saved is the report of that merge, and then of the day that was asked for. Nothing else
-  // is saved but the kept sheets.
-  claim never uses io.save except [save_report, save_day_report, kept_sheets.keep]
+  // is saved but the kept sheets and the notes of failures.
+  claim never uses io.save except [
+    save_report,
+    save_day_report,
+    kept_sheets.keep,
+    kept_sheets.note_failure,
+  ]
   claim save_report.calls.size <= 1 and save_day_report.calls.size <= 1
   claim before save_day_report(_, date, _) { day == date and save_report returned _ }
   claim before kept_sheets.keep(_, _, _) { save_report never called }
@@ -170,9 +190,14 @@ pub fn run(
     unit = UnitSheet { name: name.typed, standing: Standing.choose(rebuilt.outcome, previous) }
     log_outcome(unit, rebuilt.errors)
 
+    if rebuilt.outcome is :failed(failure) { note_failure(name, failure, sheets_folder) }
+
     // Tonight's report doesn't need the kept copy, so it's written even if this fails.
     if unit.standing is :fresh(sheet) {
-      kept_sheets.keep(name, sheet, sheets_folder) catch e {
+      {
+        kept_sheets.keep(name, sheet, sheets_folder)
+        forget_failure(name, sheets_folder)  // Not sooner, or the stale sheet could pass as good.
+      } catch e {
         logging.error("sheet not kept", [("unit", "{unit.name}"), ("reason", "{e}")])
         kept_every_sheet = false
       }

@@ -51,6 +51,25 @@ test "nothing is written until every unit's builder has exited, however they end
   expect before Exec.spawn { exits_so_far() == 0 }
 }
 
+fn last_failure(unit: Str) -> Text? {
+  kept_sheets.last_failure(Name.parse(unit) else panic("a blank name"), "out/sheets")
+}
+
+test "a failure is noted until the unit has kept a new sheet" {
+  _ = run_night([:crash, :hang, :crash], "Old")
+  io.make_folders("out/sheets/splinter.json")
+  _ = run_night([:quick, :hang, :quick], "New")
+  expect units.map(unit => last_failure(unit) else "none")
+    == ["none", "the builder timed out", "the builder exited with code 139"]
+}
+
+test "a note that can't be saved or removed doesn't change the night" {
+  io.make_folders("out/sheets/main.failed/x")
+  ending = each(Ending.quick, Ending.crash)
+  night = run_night([ending, :quick, :quick], "Ann")
+  expect night.kept_every_sheet and (night.merged.units[0].standing is :fresh(_)) == ending.is_fresh
+}
+
 test "only the units whose builders finished have tonight's calls" {
   _ = run_night([:quick, :quick, :quick], "Old")
   endings = [each(Ending.all), each(Ending.all), each(Ending.all)]
