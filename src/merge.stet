@@ -10,9 +10,22 @@ import ./sheets { Call, Sheet }
 import ./turnarounds { Booking, RestRules, Turnaround }
 import ./wrap_rows { WrapRow }
 
-pub type Standing = fresh(Sheet) | stale(Sheet, Failure) | no_sheet(Failure, why_not_stale: Text)
+pub type Standing =
+  | fresh(Sheet)
+  | skipped(Sheet)
+  | stale(Sheet, Failure)
+  | no_sheet(Failure, why_not_stale: Text)
 
-pub fn Standing.choose(outcome: Outcome, previous: Previous) -> Standing {
+fn fall_back(failure: Failure, previous: Previous) -> Standing {
+  match previous {
+    :found(sheet) => :stale(sheet, failure)
+    :never_built => :no_sheet(failure, "there's no earlier sheet")
+    :unreadable(why) => :no_sheet(failure, "the earlier sheet can't be read: {why}")
+  }
+}
+
+// `last_failure` only matters for a unit that was skipped.
+pub fn Standing.choose(outcome: Outcome, previous: Previous, last_failure: Text?) -> Standing {
   claim (result is :fresh(_)) == (outcome is :built(_))
   claim if outcome is :built(sheet) { result == :fresh(sheet) }
   claim if outcome is :failed(failure) and previous is :found(sheet) {
@@ -20,27 +33,40 @@ pub fn Standing.choose(outcome: Outcome, previous: Previous) -> Standing {
   }
 
   claim if result is :stale(sheet, _) { previous == :found(sheet) }
+  claim if outcome is :skipped and previous is :found(sheet) {
+    if last_failure is none { result == :skipped(sheet) } else { result is :stale(_, _) }
+  }
+
+  claim (result is :no_sheet(_, _)) == (outcome is not :built(_) and previous is not :found(_))
+
+  // A unit whose latest rebuild failed is always something to chase, whenever that was.
+  claim if outcome is :failed(_) or (outcome is :skipped and last_failure is not none) {
+    not result.counts_as_fresh()
+  }
 
   match outcome {
     :built(sheet) => :fresh(sheet)
-    :failed(failure) => match previous {
-      :found(sheet) => :stale(sheet, failure)
-      :never_built => :no_sheet(failure, "there's no earlier sheet")
-      :unreadable(why) => :no_sheet(failure, "the earlier sheet can't be read: {why}")
+    :failed(failure) => fall_back(failure, previous)
+    :skipped => {
+      :found(sheet) = previous else return fall_back(:skipped, previous)
+      if last_failure is some(why) { :stale(sheet, :skipped_after(why)) } else { :skipped(sheet) }
     }
   }
 }
+
+pub fn Standing.counts_as_fresh(self) -> Bool { self is :fresh(_) | :skipped(_) }
 
 pub data UnitSheet { name: Text, standing: Standing }
 
 // The calls as they were built, with their planned wraps.
 pub fn UnitSheet.calls(self) -> [Call] {
   claim if @standing is :fresh(sheet) { result == sheet.calls }
+  claim if @standing is :skipped(sheet) { result == sheet.calls }
   claim if @standing is :stale(sheet, _) { result == sheet.calls }
   claim if @standing is :no_sheet(_, _) { result.is_empty() }
 
   match @standing {
-    :fresh(sheet) | :stale(sheet, _) => sheet.calls
+    :fresh(sheet) | :skipped(sheet) | :stale(sheet, _) => sheet.calls
     :no_sheet(_, _) => []
   }
 }
@@ -195,7 +221,7 @@ pub fn merge(take units: List<UnitSheet>, rules: RestRules, rows: [WrapRow] = []
 }
 
 pub spec fn Merged.is_all_clear(self) -> Bool {
-  (every unit in @units { unit.standing is :fresh(_) })
+  (every unit in @units { unit.standing is :fresh(_) | :skipped(_) })
     and @look_alikes.is_empty()
     and @wraps.unused.is_empty()
     and (if @day is some(day) { day.has_calls })
@@ -208,7 +234,7 @@ pub fn Merged.is_empty_day(self) -> Bool { @day is some(day) and not day.has_cal
 pub fn Merged.needs_attention(self) -> Bool {
   claim result == not @is_all_clear()
 
-  @units.any(unit => unit.standing is not :fresh(_))
+  @units.any(unit => not unit.standing.counts_as_fresh())
     or not @look_alikes.is_empty()
     or not @wraps.unused.is_empty()
     or @is_empty_day()

@@ -10,9 +10,9 @@ const dawn = "ann,Studio,2027-01-08 06:00,2027-01-08 12:00"
 const noon = "ann,Studio,2027-01-08 12:00,2027-01-08 18:00"
 
 // The main unit is always fresh, and wraps Ann in the evening.
-fn merged_with(outcome: Outcome, previous: Previous) -> Merged {
+fn merged_with(outcome: Outcome, previous: Previous, last_failure: Text? = none) -> Merged {
   main = UnitSheet { name: "Main", standing: :fresh(sheet(evening)) }
-  second = UnitSheet { name: "Second", standing: Standing.choose(outcome, previous) }
+  second = UnitSheet { name: "Second", standing: Standing.choose(outcome, previous, last_failure) }
   merge([main, second], RestRules { minimum_rest: 600, travel: Travel.new() })
 }
 
@@ -42,4 +42,24 @@ test "a unit with nothing to fall back on stays in the merge, with no calls" {
     merged_with(:failed(:killed(11)), each(Previous.never_built, Previous.unreadable("torn")))
   expect merged.units[1].standing is :no_sheet(:killed(11), _)
   expect merged.checks().is_empty() and merged.needs_attention()
+}
+
+test "a skipped unit's sheet is checked with no mark, and is nothing to chase" {
+  (rows, check) = each((dawn, "Main Second short false"), (noon, "Main Second enough false"))
+  merged = merged_with(:skipped, :found(sheet(rows)))
+  expect merged.units[1].standing == :skipped(sheet(rows))
+  expect merged.checks() == [check]
+  expect merged.needs_attention() == (rows == dawn)
+}
+
+test "a skipped unit whose last rebuild failed is still stale" {
+  merged = merged_with(:skipped, :found(sheet(noon)), "it hung")
+  expect merged.units[1].standing == :stale(sheet(noon), :skipped_after("it hung"))
+  expect merged.checks() == ["Main Second enough true"] and merged.needs_attention()
+}
+
+test "a skipped unit with no sheet that can be read is something to chase" {
+  previous = each(Previous.never_built, Previous.unreadable("torn"))
+  merged = merged_with(:skipped, previous, each(none, "it hung"))
+  expect merged.units[1].standing is :no_sheet(:skipped, _) and merged.needs_attention()
 }

@@ -25,6 +25,7 @@ fn log_outcome(unit: UnitSheet, errors: Str) {
   if not errors.is_empty() { fields.push(("stderr", "{errors}")) }
   match unit.standing {
     :fresh(sheet) => logging.info("sheet rebuilt", fields + [("calls", "{sheet.calls.size}")])
+    :skipped(sheet) => logging.info("sheet not rebuilt", fields + [("built", "{sheet.built_at}")])
     :stale(sheet, failure) => logging.warn(
       "sheet left stale",
       fields + [("reason", "{failure.reason()}"), ("built", "{sheet.built_at}")],
@@ -73,7 +74,14 @@ spec fn are_their_own(units: [UnitSheet], production: Production, rebuilds: [Reb
   units.size <= min(production.units.size, rebuilds.size) and every at, unit in units {
     name = production.units[at].name
     unit.name == name.typed and any kept_sheets.previous(owner, _, _) returned previous {
-      owner == name and unit.standing == Standing.choose(rebuilds[at].outcome, previous)
+      owner == name
+        and if rebuilds[at].outcome is :skipped {
+          any kept_sheets.last_failure(noted, _) returned failure {
+            noted == name and unit.standing == Standing.choose(:skipped, previous, failure)
+          }
+        } else {
+          unit.standing == Standing.choose(rebuilds[at].outcome, previous, none)
+        }
     }
   }
 }
@@ -187,7 +195,14 @@ pub fn run(
 
     name = production.units[at].name
     previous = kept_sheets.previous(name, sheets_folder, production.time_zone)
-    unit = UnitSheet { name: name.typed, standing: Standing.choose(rebuilt.outcome, previous) }
+    last_failure = if rebuilt.outcome is :skipped {
+      kept_sheets.last_failure(name, sheets_folder)
+    } else {
+      none
+    }
+
+    standing = Standing.choose(rebuilt.outcome, previous, last_failure)
+    unit = UnitSheet { name: name.typed, standing }
     log_outcome(unit, rebuilt.errors)
 
     if rebuilt.outcome is :failed(failure) { note_failure(name, failure, sheets_folder) }

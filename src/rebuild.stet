@@ -9,6 +9,7 @@ import ./sheets { Sheet }
 // How much of the end of a builder's standard error is kept for the log.
 const kept_error_bytes = 1000
 
+// Why a unit has no good sheet.
 pub type Failure =
   | exited(Int)
   | killed(Int)
@@ -17,6 +18,8 @@ pub type Failure =
   | left_processes
   | not_run(Text)
   | bad_sheet(Text)
+  | skipped
+  | skipped_after(earlier_reason: Text)
 
 pub fn Failure.reason(self) -> Text {
   match self {
@@ -27,11 +30,13 @@ pub fn Failure.reason(self) -> Text {
     :left_processes => "the builder exited while a process that it started was still running"
     :not_run(why) => "the builder couldn't be run: {why}"
     :bad_sheet(why) => "the builder didn't print a valid sheet: {why}"
+    :skipped => "it was skipped"
+    :skipped_after(earlier_reason) => "{earlier_reason}, not rebuilt"
   }
 }
 
 // A failure has no place for the builder's output, so no part of that can be merged.
-pub type Outcome = built(Sheet) | failed(Failure)
+pub type Outcome = built(Sheet) | failed(Failure) | skipped
 
 // `errors` is the end of what the builder wrote to standard error.
 pub data Rebuild { outcome: Outcome, errors: Text }

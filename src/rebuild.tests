@@ -20,6 +20,7 @@ fn Rebuild.summary(self) -> Text {
   match @outcome {
     :built(built) => built.csv
     :failed(failure) => failure.reason()
+    :skipped => "skipped"
   }
 }
 

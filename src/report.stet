@@ -49,9 +49,13 @@ fn status(unit: UnitSheet, time_zone: Zone) -> Text {
   claim result.starts_with("fresh") == (unit.standing is :fresh(_))
   claim result.starts_with("STALE") == (unit.standing is :stale(_, _))
   claim result.starts_with("NO SHEET") == (unit.standing is :no_sheet(_, _))
+  claim if unit.standing is :skipped(sheet) {
+    result == "built {clock(sheet.built_at, time_zone)}, not rebuilt"
+  }
 
   match unit.standing {
     :fresh(sheet) => "fresh, built {clock(sheet.built_at, time_zone)}"
+    :skipped(sheet) => "built {clock(sheet.built_at, time_zone)}, not rebuilt"
     :stale(sheet, failure) => "STALE, from {clock(sheet.built_at, time_zone)}: {failure.reason()}"
     :no_sheet(failure, why) => "NO SHEET: {failure.reason()}, and {why}"
   }
@@ -224,7 +228,7 @@ fn shared_crew(units: [UnitSheet]) -> Set<Text> {
 
 // One line, such as "2 of 3 units fresh; 40 turnarounds checked, 1 short, 0 undecided".
 pub fn summary(merged: Merged) -> Text {
-  fresh = merged.units.count(unit => unit.standing is :fresh(_))
+  fresh = merged.units.count(unit => unit.standing.counts_as_fresh())
   short = merged.turnarounds.count(turnaround => turnaround.verdict == :short)
   unknown = merged.turnarounds.count(turnaround => turnaround.verdict == :unknown)
   units = merged.units.size.with_noun("unit", "units")
@@ -290,7 +294,7 @@ fn heading(merged: Merged, production: Production, now: Moment) -> Text {
     """
   for unit in merged.units {
     match unit.standing {
-      :fresh(_) => {}
+      :fresh(_) | :skipped(_) => {}
       :stale(_, _) => text.add("CHASE BEFORE PRINTING: {unit.name} is stale.\n")
       :no_sheet(_, _) => {
         text.add("CHASE BEFORE PRINTING: {unit.name} has no sheet, so no check counts its calls.\n")

@@ -84,6 +84,22 @@ test "a night with a bit of everything" {
     """
 }
 
+test "a skipped unit's title says when its sheet was built, and that it wasn't rebuilt" {
+  report = report_of([
+    UnitSheet { name: "Main", standing: :skipped(sheet("", age: 2h)) },
+    UnitSheet { name: "Second", standing: :stale(sheet("", age: 24h), :skipped_after("it hung")) },
+    UnitSheet { name: "Splinter", standing: :no_sheet(:skipped, "there's no earlier sheet") },
+  ])
+  expect report.lines().filter(line => line.starts_with("UNIT") or line.starts_with("CHASE")) == [
+    "CHASE BEFORE PRINTING: Second is stale.",
+    "CHASE BEFORE PRINTING: Splinter has no sheet, so no check counts its calls.",
+    "UNIT Main: built Thu 2027-01-07 19:00, not rebuilt",
+    "UNIT Second: STALE, from Wed 2027-01-06 21:00: it hung, not rebuilt",
+    "UNIT Splinter: NO SHEET: it was skipped, and there's no earlier sheet",
+  ]
+  expect report.contains("\n1 of 3 units fresh;")
+}
+
 fn main_report(rows: Str) -> Text {
   report_of([UnitSheet { name: "Main", standing: :fresh(sheet(rows)) }])
 }
