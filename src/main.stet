@@ -21,10 +21,14 @@ type Command =
 data MergeOptions {
   builder: cli.Setting?,  // run PROGRAM SCHEDULE in place of the built-in sheet builder
   day: Date?,             // also write FOLDER/out/DATE.txt, and sum up only that day
-}
+  only: List<Text>,       // rebuild this unit alone, and merge it with the others' kept sheets
+} where only.size <= 1, "--only takes one unit"
 
 Options is cli.Cli { command as "COMMAND" }
-MergeOptions is cli.Cli { builder as "--builder PROGRAM", day as "--day DATE" }
+
+MergeOptions is cli.Cli {
+  builder as "--builder PROGRAM", day as "--day DATE", only as "--only UNIT"
+}
 
 const needs_attention: u8 = 1
 const could_not_run: u8 = 2
@@ -53,7 +57,7 @@ fn read_wraps(file: Path, film: Production) -> List<WrapRow> {
   wrap_rows.parse(text, film)
 }
 
-fn merge(folder: Path, builder_program: Setting?, day: Date?) -> u8 {
+fn merge(folder: Path, builder_program: Setting?, day: Date?, only_name: Text?) -> u8 {
   // These are the README's exit codes, so they're written out.
   claim nightly.run.calls.size <= 1
   claim result == 2 or nightly.run returned _
@@ -61,11 +65,12 @@ fn merge(folder: Path, builder_program: Setting?, day: Date?) -> u8 {
     wait_for_turn failed _
       or io.read_text failed _
       or Production.parse failed _
+      or Production.find_unit returned none
       or read_wraps failed _
       or nightly.run failed _
   }
 
-  claim every nightly.run(_, _, _, _, _) returned night {
+  claim every nightly.run(_, _, _, _, _, _) returned night {
     if not night.kept_every_sheet {
       result == 3
     } else if night.asked_for().is_all_clear() {
@@ -75,11 +80,16 @@ fn merge(folder: Path, builder_program: Setting?, day: Date?) -> u8 {
     }
   }
 
-  // The night is run with the settings and wraps that were read, and the builder and day that
-  // were asked for.
-  claim before nightly.run(film, program, _, wraps, date) {
+  // The night is run with the settings and wraps that were read, and the builder, day and unit
+  // that were asked for.
+  claim before nightly.run(film, program, _, wraps, date, only) {
     program == builder_program
       and date == day
+      and (if only_name is some(name) {
+        only is not none and only == film.find_unit(name)
+      } else {
+        only is none
+      })
       and last Production.parse returned parsed
       and identical(parsed, film)
       and last read_wraps returned rows
@@ -89,8 +99,9 @@ fn merge(folder: Path, builder_program: Setting?, day: Date?) -> u8 {
   // Nothing is read, built or saved until it's this run's turn.
   claim before io.read_text(_, _) { io.lock returned _ }
   claim before io.read(_, _) { io.lock returned _ }
-  claim before rebuild.rebuild_all(_, _) { io.lock returned _ }
+  claim before rebuild.rebuild_all(_, _, _) { io.lock returned _ }
   claim before io.save(_, _, _) { io.lock returned _ }
+  claim before io.remove(_, _) { io.lock returned _ }
 
   settings_file: Path = "{folder}/production.json"
   out: Path = "{folder}/out"
@@ -101,6 +112,11 @@ fn merge(folder: Path, builder_program: Setting?, day: Date?) -> u8 {
     return give_up("{settings_file}: {e.reason}")
   }
 
+  var only: Int? = none
+  if only_name is some(name) {
+    only = film.find_unit(name) else return give_up("--only: there's no unit called \"{name}\"")
+  }
+
   wraps_file: Path = "{folder}/wraps.csv"
   wraps = read_wraps(wraps_file, film) catch e {
     return match e {
@@ -109,7 +125,7 @@ fn merge(folder: Path, builder_program: Setting?, day: Date?) -> u8 {
     }
   }
 
-  night = nightly.run(film, builder_program, out, wraps, day) catch e {
+  night = nightly.run(film, builder_program, out, wraps, day, only) catch e {
     return give_up("tonight's report wasn't saved: {e}")
   }
 
@@ -131,14 +147,15 @@ fn build(schedule: Path) -> u8 {
 
 fn main() -> u8 {
   claim cli.read<Options> called
-  claim every merge(_, _, _) returned code { result == code }
+  claim every merge(_, _, _, _) returned code { result == code }
   claim after cli.read<Options>(_, _, _, _, _) returned options {
     if options.command is :merge(_, _) { merge returned _ }
   }
 
   options = cli.read<Options>("callmerge") catch e { return cli.report(e) }
   match options.command {
-    :merge(folder, given) => merge(folder.path(), given.builder?.setting(), given.day)
+    :merge(folder, given) =>
+      merge(folder.path(), given.builder?.setting(), given.day, given.only.first())
     :build(schedule) => build(schedule.path())
   }
 }

@@ -227,6 +227,84 @@ test "nothing is run for a day that isn't a date" {
   })
 }
 
+test "with --only, no other builder is started, and the other sheets are merged as they were kept" {
+  name = each("Second", "SECOND", "Sec\u{ad}ond")
+  with_film(() => {
+    expect run_night(prints(early_call)).exit_code == 1
+    kept = read_file("film/out/sheets/main.json")
+    built = saved_report().cut_text("UNIT Main: fresh, ").1?.cut('\n').0 else panic("it's fresh")
+
+    scenarios.move_clock(2h)
+    Exec.register("alone", prints(late_call))
+    started = Exec.spawn.calls.size
+    night = run_command("merge film --builder alone --only {name} --day 2027-01-08")
+    expect Exec.spawn.calls.size == started + 1
+    expect night.exit_code == 0
+      and night.stdout == "2 of 2 units fresh; 1 turnaround checked, 0 short, 0 undecided\n"
+    expect night.stderr.contains(`info: sheet not rebuilt unit="Main"`)
+    expect read_file("film/out/sheets/main.json") == kept
+    for saved in [saved_report(), read_file("film/out/2027-01-08.txt") else panic("it's saved")] {
+      expect saved.contains("\nUNIT Main: {built}, not rebuilt\n")
+      expect saved.contains("\nUNIT Second: fresh") and not saved.lower_ascii().contains("stale")
+    }
+  })
+}
+
+test "a unit whose rebuild failed stays stale while it's skipped, until it's rebuilt" {
+  with_film(() => {
+    Exec.register("main", prints(main_sheet))
+    Exec.register("second", prints(late_call))
+    _ = run_night(prints(late_call))
+    _ = run_night(Script { steps: [:sleep(1h)] })
+    for _ in 0..2 {
+      night = run_command("merge film --builder main --only Main")
+      expect night.exit_code == 1 and night.stdout.starts_with("1 of 2 units fresh")
+      expect saved_report().contains("CHASE BEFORE PRINTING: Second is stale.")
+      expect saved_report().contains(": the builder timed out, not rebuilt\n")
+      expect saved_report().contains("11h00  rests on stale times")
+    }
+
+    expect run_command("merge film --builder second --only Second").exit_code == 0
+    expect run_command("merge film --builder main --only Main").exit_code == 0
+  })
+}
+
+test "a skipped unit with no kept sheet that can be read has no sheet" {
+  kept = each(none, "torn")
+  with_film(() => {
+    if kept is some(text) { write_file("film/out/sheets/main.json", text) }
+    expect run_night(prints(late_call), " --only Second").exit_code == 1
+    expect saved_report().contains("UNIT Main: NO SHEET: it was skipped")
+    expect read_file("film/out/sheets/main.json")?.size == kept?.size
+  })
+}
+
+test "nothing is built or saved unless --only names one unit" {
+  (option, problem) = each(
+    ("--only Splinter", "Splinter"),
+    ("--only Main,Second", "Main,Second"),
+    ("--only=", "--only"),
+    ("--only Main --only Second", "--only takes one unit"),
+  )
+  with_film(() => {
+    night = run_command("{merge_command} {option}")
+    expect night.exit_code == 2 and night.stdout == "" and night.stderr.contains(problem)
+    expect Exec.calls.is_empty() and read_file("film/out/report.txt") is none
+  })
+}
+
+test "a run for one unit waits its turn, and merges what the run before it kept" {
+  with_film(() => {
+    Exec.register("builder", Script { steps: [:stdout(main_sheet), :sleep(8s)] })
+    Exec.register("second", prints(late_call))
+    first = start_command("{merge_command} --only Main")
+    scenarios.wait(1s)
+    second = start_command("merge film --builder second --only Second")
+    expect first.wait_for_exit(1m) == 1 and second.wait_for_exit(1m) == 0
+    expect saved_report().contains("2 of 2 units fresh; 1 turnaround checked")
+  })
+}
+
 test "build prints a schedule's sheet, or says what's wrong with it" {
   scenarios.run(main, autostart: false, () => {
     columns = "day,location,start,end,crew\n"

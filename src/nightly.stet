@@ -1,4 +1,4 @@
-// One night's work: rebuild every sheet, fall back where that failed, and write the report.
+// One night's work: rebuild every sheet or one, fall back where that failed, and write the report.
 import exec
 import io
 import logging
@@ -94,17 +94,20 @@ spec fn are_kept_if_fresh(units: [UnitSheet], production: Production) -> Bool {
   }
 }
 
-// The caller holds the lock on `out`.
+// The caller holds the lock on `out`. `only` is the position of a unit to rebuild alone.
 pub fn run(
   production: Production,
   builder: Setting?,
   out: Path,
   wraps: [WrapRow],
   day: Date?,
+  only: Int?,
 ) -> Night {
   claim before io.save(_, _) { rebuild.rebuild_all returned _ }
   claim before io.save(_, _) {
-    every at in 0..production.units.size { rebuild.has_exited(at) }
+    every at in 0..production.units.size {
+      if only is none or only == at { rebuild.has_exited(at) }
+    }
   }
 
   claim never uses files except [files.read, io.make_folders, io.save, io.remove, exec.start]
@@ -151,12 +154,12 @@ pub fn run(
 
   // The units are rebuilt once, and each is merged with its own sheet, tonight's or its previous.
   claim rebuild.rebuild_all.calls.size <= 1
-  claim before rebuild.rebuild_all(film, program) {
-    identical(film, production) and program == builder
+  claim before rebuild.rebuild_all(film, program, chosen) {
+    identical(film, production) and program == builder and chosen == only
   }
 
   claim if succeeds {
-    any rebuild.rebuild_all(_, _) returned rebuilds {
+    any rebuild.rebuild_all(_, _, _) returned rebuilds {
       rebuilds.size == production.units.size
         and are_faithful(result.merged.units, rebuilds)
         and are_their_own(result.merged.units, production, rebuilds)
@@ -165,7 +168,7 @@ pub fn run(
 
   // Nothing is kept under a unit's name but the sheet that its own builder gave tonight.
   claim before kept_sheets.keep(name, sheet, _) {
-    any rebuild.rebuild_all(_, _) returned rebuilds {
+    any rebuild.rebuild_all(_, _, _) returned rebuilds {
       any at, unit in production.units {
         unit.name == name and at < rebuilds.size and rebuilds[at].outcome == :built(sheet)
       }
@@ -186,7 +189,7 @@ pub fn run(
   sheets_folder = sheets_folder_in(out)
   io.make_folders(sheets_folder)
 
-  rebuilds = rebuild.rebuild_all(production, builder)
+  rebuilds = rebuild.rebuild_all(production, builder, only)
   var units = List<UnitSheet>(), kept_every_sheet = true
   for at, rebuilt in rebuilds {
     invariant are_faithful(units, rebuilds[..at])

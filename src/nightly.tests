@@ -29,7 +29,7 @@ fn run_night(endings: [Ending], crew: Str, day: Date? = none) -> Night {
     Exec.register_once("builder", script, ["./film/{units[at]}.csv"])
   }
 
-  run(Production.parse(settings, "film"), "builder", "out", [], day)
+  run(Production.parse(settings, "film"), "builder", "out", [], day, none)
 }
 
 // std/children hears this once for each child, whereas it may wait for the same one twice.

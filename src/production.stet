@@ -30,6 +30,20 @@ pub data Production {
   max_sheet_bytes: Size,
 }
 
+// Returns the position of the unit whose name matches.
+pub fn Production.find_unit(self, typed: Str) -> Int? {
+  claim if result is some(at) {
+    0 <= at < @units.size and Name.parse(typed)?.key == @units[at].name.key
+  }
+
+  claim if result is none {
+    every unit in @units { Name.parse(typed)?.key != unit.name.key }
+  }
+
+  name = try Name.parse(typed)
+  @units.find_where(unit => unit.name.key == name.key)
+}
+
 pub data BadSettings { reason: Text }
 
 fn read_name(text: Str, of: Str) -> Name {

@@ -1,4 +1,4 @@
-// Runs every unit's sheet builder at once, each as a child process with its own time limit.
+// Runs the units' sheet builders at once, each as a child process with its own time limit.
 import children { Children }
 import exec
 import system
@@ -129,11 +129,15 @@ spec fn are_recorded(runs: [Run]) -> Bool {
   }
 }
 
-fn run_builders(production: Production, builder: Setting?) -> List<Run> {
+fn is_skipped(unit: Int, only: Int?) -> Bool { only is some(chosen) and chosen != unit }
+
+// A skipped unit's run is left empty.
+fn run_builders(production: Production, builder: Setting?, only: Int?) -> List<Run> {
   claim result.size == production.units.size and are_recorded(result)
 
   var running = Children<Int>.new(max_queued_bytes: 0)
   for at, unit in production.units {
+    if is_skipped(at, only) { continue }
     _ = running.add(at, start_builder(builder, unit.schedule), timeout: unit.timeout)
   }
 
@@ -167,8 +171,19 @@ fn run_builders(production: Production, builder: Setting?) -> List<Run> {
 }
 
 // Returns once every builder has exited, with a Rebuild for each unit, in the units' order. With no
-// `builder`, each child is this program's own build command.
-pub fn rebuild_all(production: Production, builder: Setting?) -> List<Rebuild> {
+// `builder`, each child is this program's own build command. With `only`, which is a unit's
+// position, every other unit is skipped.
+pub fn rebuild_all(production: Production, builder: Setting?, only: Int?) -> List<Rebuild> {
+  require if only is some(chosen) { 0 <= chosen < production.units.size }
+
+  // With `only`, one builder is started, and it's that unit's.
+  claim if only is not none { start_builder.calls.size == 1 }
+  claim before start_builder(_, schedule) {
+    if only is some(chosen) { schedule == production.units[chosen].schedule }
+  }
+
+  claim never uses exec.start except [start_builder]
+
   // Each child runs the builder on one unit's schedule, under that unit's key and time limit.
   claim before Children<Int>.add(_, key, child, timeout, _) {
     0 <= key < production.units.size
@@ -179,9 +194,14 @@ pub fn rebuild_all(production: Production, builder: Setting?) -> List<Rebuild> {
       and schedule == production.units[key].schedule
   }
 
-  // Every unit's builder has started before any is waited for, and has exited by the end.
-  claim before Children<Int>.wait(_) { Children<Int>.add.calls.size == production.units.size }
-  claim every at in 0..production.units.size { has_exited(at) }
+  // Every wanted builder has started before any is waited for, and has exited by the end.
+  claim before Children<Int>.wait(_) {
+    Children<Int>.add.calls.size == if only is none { production.units.size } else { 1 }
+  }
+
+  claim every at in 0..production.units.size {
+    if only is none or only == at { has_exited(at) }
+  }
 
   // A unit's sheet is all that its own builder printed, and that builder exited cleanly.
   claim result.size == production.units.size
@@ -191,11 +211,20 @@ pub fn rebuild_all(production: Production, builder: Setting?) -> List<Rebuild> {
     }
   }
 
+  claim every at, rebuilt in result {
+    (rebuilt.outcome is :skipped) == (only is not none and only != at)
+  }
+
   began = Clock.now()
+  runs = run_builders(production, builder, only)
 
   // Nothing is parsed until all have exited, or one large sheet could use up another unit's time.
-  run_builders(production, builder).map(run => Rebuild {
-    outcome: run.outcome(began, production.time_zone),
-    errors: run.errors.utf8_lossy().trim(),
+  List.filled_by(runs.size, at => Rebuild {
+    outcome: if is_skipped(at, only) {
+      :skipped
+    } else {
+      runs[at].outcome(began, production.time_zone)
+    },
+    errors: runs[at].errors.utf8_lossy().trim(),
   })
 }

@@ -13,7 +13,7 @@ const settings = `
 fn rebuild_with(main: Script, second: Script) -> List<Rebuild> {
   Exec.register("builder", main, ["./film/main.csv"])
   Exec.register("builder", second, ["./film/second.csv"])
-  rebuild_all(Production.parse(settings, "film"), "builder")
+  rebuild_all(Production.parse(settings, "film"), "builder", none)
 }
 
 fn Rebuild.summary(self) -> Text {
