@@ -1,7 +1,9 @@
 // These tests run the real main on a simulated machine.
 import exec { Script }
 import server/scenarios { CommandResult, read_file, run_command, start_command, write_file }
-import ./office_model { Day, News, Office, Shifts, csv_of, date_of, model_settings }
+import ./office_model {
+  Day, News, Office, Shifts, UnitNumber, csv_of, date_of, model_settings, unit_names,
+}
 
 with scenarios
 
@@ -434,28 +436,47 @@ fn Attempt.script(self, unit: Int) -> Script {
   script
 }
 
+// Runs the night on the program and on the model, and compares them.
+fn Night.play(self, edit office: Office, only: UnitNumber?) {
+  for unit, attempt in @attempts {
+    if only is none or only == unit {
+      Exec.register_once("builder", attempt.script(unit), ["./film/{unit}"])
+      office.rebuild(unit, attempt.shifts, has_finished: attempt.mishap is none)
+    } else {
+      office.skip(unit)
+    }
+  }
+
+  for heard in @news { office.note_down(heard) }
+  if not office.entries.is_empty() { write_file("film/wraps.csv", office.wraps_csv()) }
+
+  var options = @day.map(day => " --day {date_of(day)}") else ""
+  if only is some(unit) { options.add(" --only {unit_names[unit].lower_ascii()}") }
+  started = Exec.spawn.calls.size
+  run = run_command("{merge_command}{options}")
+  expect Exec.spawn.calls.size - started == if only is none { 3 } else { 1 }
+
+  var expected = office.expect_report(saved_report(), none)
+  if @day is some(day) {
+    saved = read_file("film/out/{date_of(day)}.txt") else panic("there's no report of the day")
+    expected = office.expect_report(saved, day)
+  }
+
+  expect (Int(run.exit_code), run.stdout) == expected
+}
+
 test "night after night, the saved report and the exit code match a slow model" (nights: Nights) {
   with_film(() => {
     write_file("film/production.json", model_settings)
     var office = Office {}
-    for night in nights {
-      for unit, attempt in night.attempts {
-        Exec.register_once("builder", attempt.script(unit), ["./film/{unit}"])
-        office.rebuild(unit, attempt.shifts, has_finished: attempt.mishap is none)
-      }
+    for night in nights { night.play(edit office, none) }
+  })
+}
 
-      for heard in night.news { office.note_down(heard) }
-      if not office.entries.is_empty() { write_file("film/wraps.csv", office.wraps_csv()) }
-
-      options = night.day.map(day => " --day {date_of(day)}") else ""
-      run = run_command("{merge_command}{options}")
-      var expected = office.expect_report(saved_report(), none)
-      if night.day is some(day) {
-        saved = read_file("film/out/{date_of(day)}.txt") else panic("there's no report of the day")
-        expected = office.expect_report(saved, day)
-      }
-
-      expect (Int(run.exit_code), run.stdout) == expected
-    }
+test "they match it too when some runs rebuild one unit alone" (runs: [(Night, UnitNumber?); 4]) {
+  with_film(() => {
+    write_file("film/production.json", model_settings)
+    var office = Office {}
+    for (night, only) in runs { night.play(edit office, only) }
   })
 }

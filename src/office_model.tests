@@ -11,7 +11,9 @@ pub const model_settings = `
               {"from": "Studio", "to": "Beach", "minutes": 180}]}
   `
 
-const unit_names = ["Main", "Second", "Splinter"]
+pub const unit_names = ["Main", "Second", "Splinter"]
+
+pub type UnitNumber = Int where 0 <= it <= 2
 
 pub type Person = ann | bo | b_o  // The last two names look alike.
 pub type Place = studio | quarry | beach
@@ -100,17 +102,22 @@ fn Entry.fits(self, row: Row) -> Bool {
   @unit == row.unit and @planned == row.wrap and (@who is none or @who == row.shift.who)
 }
 
-// Each unit's last good sheet, and whether that's tonight's.
+// Each unit's last good sheet, whether its latest rebuild gave that, and whether it sat out
+// tonight.
 pub data Office {
   sheets: [List<Row>?; 3] = [none, none, none],
   is_fresh: [Bool; 3] = [false; 3],
+  is_skipped: [Bool; 3] = [false; 3],
   entries: List<Entry> = [],
 }
 
 pub fn Office.rebuild(edit self, unit: Int, shifts: [Shift], has_finished: Bool) {
+  @is_skipped[unit] = false
   @is_fresh[unit] = has_finished
   if has_finished { @sheets[unit] = rows_of(unit, shifts) }
 }
+
+pub fn Office.skip(edit self, unit: Int) { @is_skipped[unit] = true }
 
 fn Office.planned(self) -> List<Row> { @sheets.flat_map(sheet => sheet else []) }
 
@@ -250,7 +257,7 @@ pub fn Office.expect_report(self, report: Str, day: Day?) -> (Int, Text) {
   for unit, name in unit_names {
     own = rows.filter(row => row.unit == unit and row.is_on(day))
     status = if @is_fresh[unit] {
-      "fresh"
+      if @is_skipped[unit] { "built" } else { "fresh" }
     } else if @sheets[unit] is none {
       "NO SHEET"
     } else {
@@ -258,6 +265,8 @@ pub fn Office.expect_report(self, report: Str, day: Day?) -> (Int, Text) {
     }
 
     expect report.count("\nUNIT {name}: {status}") == 1
+    title = report.lines().first_where(line => line.starts_with("UNIT {name}:"))
+    expect title?.ends_with(", not rebuilt") == (@is_skipped[unit] and @sheets[unit] is not none)
     expect report.contains("CHASE BEFORE PRINTING: {name} ") == not @is_fresh[unit]
     expect lines_under(report, "UNIT {name}:") == own.map(row => {
       moved = if row.shift.to == row.shift.from { "" } else { " to {row.shift.to.name}" }
