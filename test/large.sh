@@ -27,6 +27,13 @@ cat out
 grep -qx '10 of 10 units fresh; 222,000 turnarounds checked, 200 short, 0 undecided' out
 [ "$(sed -n '/^UNIT/,$p' film/out/report.txt | grep -c '^Person')" = 224000 ]
 
+# With nine of the units skipped, only the times and the titles change.
+mv film/out/report.txt whole
+"$PROGRAM" merge film --only 3 > out 2> err || true
+[ "$(grep -c '^UNIT .*, not rebuilt$' film/out/report.txt)" = 9 ]
+grep -v '^DAILY\|^UNIT' whole > expected
+grep -v '^DAILY\|^UNIT' film/out/report.txt | cmp expected -
+
 # One placeholder name on every row mustn't take time by the square of the rows.
 echo '{"time_zone": "UTC", "minimum_rest_minutes": 660, "units": [{"name": "A", "schedule": "a"}]}' \
   > film/production.json
