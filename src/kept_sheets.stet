@@ -95,13 +95,22 @@ pub fn previous(unit: Name, folder: Path, time_zone: Zone) -> Previous {
 fn note_of(unit: Name, folder: Path) -> Path { "{folder}/{unit.key}.failed" }
 
 pub fn note_failure(unit: Name, reason: Str, folder: Path) {
+  claim if succeeds { io.save returned _ }
+  claim before io.save(path, _, _) { path == note_of(unit, folder) }
+
   io.save(note_of(unit, folder), reason)
 }
 
-pub fn forget_failure(unit: Name, folder: Path) { io.remove(note_of(unit, folder)) }
+pub fn forget_failure(unit: Name, folder: Path) {
+  claim before io.remove(path, _) { path == note_of(unit, folder) }
+
+  io.remove(note_of(unit, folder))
+}
 
 // Returns why the unit's last rebuild failed, or none if it didn't.
 pub fn last_failure(unit: Name, folder: Path) -> Text? {
+  claim (result is none) == was_missing(note_of(unit, folder))
+
   note = io.read(note_of(unit, folder)) catch e {
     if e.reason is :missing { return none }
     return "its last rebuild may have failed: {e}"

@@ -94,6 +94,18 @@ spec fn are_kept_if_fresh(units: [UnitSheet], production: Production) -> Bool {
   }
 }
 
+spec fn are_noted_if_failed(rebuilds: [Rebuild], production: Production, folder: Path) -> Bool {
+  rebuilds.size <= production.units.size and every at, rebuilt in rebuilds {
+    if rebuilt.outcome is :failed(_) {
+      kept_sheets.note_failure(unit: production.units[at].name, folder: folder) called
+    }
+  }
+}
+
+spec fn is_wanted(name: Name, production: Production, only: Int?) -> Bool {
+  any at, unit in production.units { unit.name == name and (only is none or only == at) }
+}
+
 // The caller holds the lock on `out`. `only` is the position of a unit to rebuild alone.
 pub fn run(
   production: Production,
@@ -186,6 +198,21 @@ pub fn run(
     folder == sheets_folder_in(out) and identical(time_zone, production.time_zone)
   }
 
+  // Every failure is noted before the report, if the disk lets it be, and only a new sheet clears
+  // it.
+  claim before save_report(_, _) {
+    any rebuild.rebuild_all(_, _, _) returned rebuilds {
+      are_noted_if_failed(rebuilds, production, sheets_folder_in(out))
+    }
+  }
+
+  claim before kept_sheets.forget_failure(name, _) { kept_sheets.keep(name) returned _ }
+  claim before kept_sheets.last_failure(_, folder) { folder == sheets_folder_in(out) }
+
+  // Nothing is saved or removed for a skipped unit.
+  claim before kept_sheets.keep(name, _, _) { is_wanted(name, production, only) }
+  claim before kept_sheets.note_failure(name, _, _) { is_wanted(name, production, only) }
+
   sheets_folder = sheets_folder_in(out)
   io.make_folders(sheets_folder)
 
@@ -194,6 +221,7 @@ pub fn run(
   for at, rebuilt in rebuilds {
     invariant are_faithful(units, rebuilds[..at])
     invariant are_their_own(units, production, rebuilds)
+    invariant are_noted_if_failed(rebuilds[..at], production, sheets_folder)
     invariant if kept_every_sheet { are_kept_if_fresh(units, production) }
 
     name = production.units[at].name

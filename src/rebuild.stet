@@ -137,6 +137,14 @@ fn run_builders(production: Production, builder: Setting?, only: Int?) -> List<R
 
   var running = Children<Int>.new(max_queued_bytes: 0)
   for at, unit in production.units {
+    invariant Children<Int>.add.calls.size == start_builder.calls.size
+    invariant start_builder.calls.size
+      == if only is some(chosen) {
+        if 0 <= chosen < at { 1 } else { 0 }
+      } else {
+        at
+      }
+
     if is_skipped(at, only) { continue }
     _ = running.add(at, start_builder(builder, unit.schedule), timeout: unit.timeout)
   }
