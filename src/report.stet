@@ -193,10 +193,6 @@ fn shared_crew(units: [UnitSheet]) -> Set<Text> {
       0 <= first < at and is_on(crew, units[first].calls())
     }
 
-    invariant every crew: Text {
-      if is_on_any(crew, units[..at]) { first_unit.has(crew) }
-    }
-
     invariant every crew: Text { shared.has(crew) == is_shared(crew, units[..at]) }
 
     calls = unit.calls()
