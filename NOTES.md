@@ -61,7 +61,7 @@
 - A skipped unit's sheet counts as fresh however old it is, unless its last rebuild failed. If the
   note of a failure can't be read, the unit is stale. If it can't be saved or removed, that's logged,
   and the exit code doesn't change.
-- Giving `--only` twice is refused, since the first unit would be skipped unnoticed.
+- With `--only`, no option may be given twice, since a first unit would be skipped unnoticed.
 - A sheet that an earlier version kept with two headings for one column still serves as a stale one
   (rule 4). It's read as it was then, with `wrap_location` and not `Wrap Location`.
 - Turnarounds with enough rest are listed only for people who are on more than one unit. In a day's

@@ -21,8 +21,8 @@ type Command =
 data MergeOptions {
   builder: cli.Setting?,  // run PROGRAM SCHEDULE in place of the built-in sheet builder
   day: Date?,             // also write FOLDER/out/DATE.txt, and sum up only that day
-  only: List<Text>,       // rebuild this unit alone, and merge it with the others' kept sheets
-} where only.size <= 1, "--only takes one unit"
+  only: Text?,            // rebuild this unit alone, and merge it with the others' kept sheets
+}
 
 Options is cli.Cli { command as "COMMAND" }
 
@@ -152,10 +152,14 @@ fn main() -> u8 {
     if options.command is :merge(_, _) { merge returned _ }
   }
 
-  options = cli.read<Options>("callmerge") catch e { return cli.report(e) }
+  // If a second --only replaced the first, that unit would be skipped unnoticed.
+  has_only = Env.args().any(arg => arg == "--only" or arg.starts_with("--only="))
+  options = cli.read<Options>("callmerge", reject_repeats: has_only) catch e {
+    return cli.report(e)
+  }
+
   match options.command {
-    :merge(folder, given) =>
-      merge(folder.path(), given.builder?.setting(), given.day, given.only.first())
+    :merge(folder, given) => merge(folder.path(), given.builder?.setting(), given.day, given.only)
     :build(schedule) => build(schedule.path())
   }
 }

@@ -286,7 +286,8 @@ test "nothing is built or saved unless --only names one unit" {
     ("--only Splinter", "Splinter"),
     ("--only Main,Second", "Main,Second"),
     ("--only=", "--only"),
-    ("--only Main --only Second", "--only takes one unit"),
+    ("--only Main --only Second", "--only was given twice"),
+    ("--only=Main --only=Second", "--only was given twice"),
   )
   with_film(() => {
     night = run_command("{merge_command} {option}")
