@@ -12,6 +12,7 @@ It runs on Linux.
     stet release -o out/callmerge
     out/callmerge merge example        # writes example/out/report.txt
     out/callmerge merge example --day 2027-01-08      # and example/out/2027-01-08.txt
+    out/callmerge merge example --only Second         # rebuilds that unit alone
     out/callmerge build example/schedules/main.csv    # prints one unit's sheet
 
 `merge` prints a summary, and logs each unit's outcome to standard error. The example's report has:
@@ -27,7 +28,7 @@ listed, none is counted, and the time is followed by "plus travel".
 
 | Exit code | Meaning |
 |-|-|
-| 0 | Every sheet is fresh, no turnaround is short or undecided, and there are no names or wraps to check |
+| 0 | Every sheet counts as fresh, no turnaround is short or undecided, and there are no names or wraps to check |
 | 1 | The report has something to chase |
 | 2 | It couldn't run, or couldn't save a report. Any report that's there may be an old one |
 | 3 | The report is saved, but a fresh sheet couldn't be kept for later nights |
@@ -42,6 +43,18 @@ each of its short turnarounds, in the order of the units' lists:
 A marked one ends "(rests on stale times)". Stale or missing sheets, and names and wraps to check,
 count whatever their date. A date on which no call starts is something to chase too, and the summary
 ends "; no calls that day".
+
+**With `--only UNIT`,** only that unit's builder is run. Each other unit is skipped, and merged with
+the sheet that's kept for it, so its schedule isn't read. The checks and the reports still cover
+every unit. A skipped unit counts as fresh, puts no mark on a check, and has a title like:
+
+    UNIT Main: built Thu 2027-01-07 21:00, not rebuilt
+
+- A skipped unit with no kept sheet that can be read is NO SHEET.
+- **One whose last rebuild failed stays stale** until it's rebuilt, with the same warning and marks.
+  That goes by a note in out/sheets/. So it's missed if the log said "failure not noted", or if the
+  failure was under a version without `--only`.
+- A name that's no unit's gives exit code 2, and nothing is built or saved.
 
 **Crew names that look alike** stay two people, so the night between them isn't checked. The office
 is told at the end of the report's heading, and the summary counts the names:
@@ -101,7 +114,8 @@ break.
 underscores, so `Wrap Location` is `wrap_location`. Two headings for one of these columns make the
 file invalid. Any other column is ignored.
 
-**out/** gets report.txt, any day's report, and each unit's last good sheet in sheets/.
+**out/** gets report.txt, any day's report, and each unit's last good sheet in sheets/. Beside a
+sheet, UNIT.failed says why that unit's last rebuild failed, if it did.
 
 ## What's proved
 The proofs run from what std/children reports of each builder to the text that's handed to the disk.
@@ -125,8 +139,8 @@ they were matched.
   is known, and undecided if not. Of wraps at the same time, the one with the worst verdict counts.
 - Every call that starts after another of theirs gets one. Anyone with two different calls that
   overlap, or that are closer than the minimum rest, has a short one.
-- The calls that are checked are just those on the fresh and stale sheets, each under its own unit
-  and with any real wrap.
+- The calls that are checked are just those on the fresh, skipped and stale sheets, each under its
+  own unit and with any real wrap.
 - A turnaround is marked if its call, or any earlier call of that person's, is on a stale sheet.
   It's never marked unless one of their calls that starts no later is on one.
 
@@ -156,8 +170,8 @@ and writing the calls as CSV is only tested.
 
 **Rebuilds**
 - Every unit's builder is started, for its own schedule and with its own time limit, before any is
-  waited for.
-- A unit is fresh only if its own builder exited by itself with 0, and its sheet is then all that
+  waited for. With `--only`, just one is started, which is the named unit's.
+- A unit is shown as fresh only if its own builder exited by itself with 0, and its sheet is then all that
   this builder printed. No other sheet is ever kept under that unit's name.
 - A unit that failed gets the sheet that was read from its own file, as stale. If that file holds
   what an earlier night saved, and that's still a valid sheet, it's that sheet, with its old date.
@@ -167,10 +181,21 @@ and writing the calls as CSV is only tested.
 - Nothing is saved until every builder has been seen to exit. That none was missed is checked on
   every run, and the program would panic if one were.
 
+**Skipped units**
+- The units that are skipped are exactly those that `--only` doesn't name. If it names none, nothing
+  is built.
+- No sheet is kept for a skipped unit. It gets the one that was read from its own file, with its old
+  date, or else is NO SHEET.
+- With a sheet, it counts as fresh exactly if its note of a failure is missing, and is otherwise
+  stale. If it counts as fresh, its title gives its sheet's time, and ends ", not rebuilt".
+- A note is saved for every failed rebuild before the report is, unless the disk refuses it. It's
+  removed only after that unit has kept a new sheet. That it's removed then is only tested.
+
 **The report**
 - What's saved is the report of tonight's merge. It has one section for each unit, with one row for
-  each of that unit's calls and no others. The title says fresh, STALE or NO SHEET as the unit is,
-  and the heading names each stale unit. The same goes for a day's report and that day's calls.
+  each of that unit's calls and no others. The title starts with fresh, STALE or NO SHEET
+  exactly when the unit is that, and the heading names each stale unit. The same goes for a day's
+  report and that day's calls.
 - Every short or undecided turnaround has a row under that title, and so does every other one of a
   person who's on two units. Nothing else is listed there. A row has the turnaround's own times,
   travel and rest, and says "rests on stale times" exactly when it's marked.
@@ -178,15 +203,16 @@ and writing the calls as CSV is only tested.
   only tested.
 
 **The exit code** of a `merge` that saves its report is 3 if a fresh sheet couldn't be kept.
-Otherwise it's 0 exactly when every sheet is fresh, no turnaround is short or undecided and there
-are no names or wraps to check, and 1 if not. With `--day`, only that day's turnarounds count, and 0
-also needs a call that day. It's 2 only if out/ can't be locked, the settings or wraps.csv can't be
-read or the night's work fails. That a night works at all is only tested.
+Otherwise it's 0 exactly when every sheet counts as fresh, no turnaround is short or undecided and
+there are no names or wraps to check, and 1 if not. With `--day`, only that day's turnarounds count,
+and 0 also needs a call that day. It's 2 only if out/ can't be locked, the settings or wraps.csv
+can't be read, `--only` names no unit or the night's work fails. That a night works at all is only
+tested.
 
 ## What's only tested
-One test runs the whole command for several nights, with builders that crash, hang and garble, and
-with real wraps and `--day`. It compares each saved report, the output and the exit code with a slow
-model's. These have only tests:
+Two tests run the whole command for several nights, with builders that crash, hang and garble, and
+with real wraps, `--day` and `--only`. They compare each saved report, the output and the exit code
+with a slow model's. These have only tests:
 - The real children: the command that's run, and that they're stopped in time and leave nothing
   running.
 - That a good build always ends up as a fresh sheet. Only the last step, from a clean exit and valid
@@ -196,5 +222,5 @@ model's. These have only tests:
 - Matching names, and changes of the clocks.
 - That no call gets two turnarounds, and which of two tied wraps with the same verdict is shown.
 - The report's layout, column headings, other notes and summary line, and the log.
-- Where the files go, and that no two units share one.
+- Where the files go, and that no two units, or a sheet and a note, share one.
 - Two runs at once, and a kill, a power cut or a disk fault during one.
