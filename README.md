@@ -120,17 +120,18 @@ sheet, UNIT.failed says why that unit's last rebuild failed, if it did.
 ## What's proved
 The proofs run from what std/children reports of each builder to the text that's handed to the disk.
 They take the settings, each sheet's calls and the rows of wraps.csv as they were read, and names as
-they were matched.
+they were matched. Each is about one run: that a later run finds what an earlier one saved in out/
+is only tested.
 
 **Real wraps**
-- A row is listed to check exactly when it was read as invalid, fits no call, or isn't after the
-  start of every call that it fits. The heading then has a warning for it, and the night is not all
-  clear.
+- A row is listed to check exactly when it was read as invalid, fits no call, or has an `actual`
+  that isn't after the start of every call that it fits. The heading then has a warning for it, and
+  the exit code isn't 0.
 - Of the other rows that fit a call, the last named one gives its wrap, or else the last blank one.
   That's the wrap that's checked and listed, and it's marked. A call that none fits keeps its own.
   Nothing else about a call changes, and nobody wraps before they're called.
-- The file is passed over only if it's missing. Reading its rows, and the reasons that are given,
-  are only tested.
+- The file is passed over only if it's missing. Reading its rows, and a warning's words, are only
+  tested.
 
 **Turnarounds**
 - Each runs from that person's latest earlier wrap on any unit. Its travel is the listed time from
@@ -145,20 +146,19 @@ they were matched.
   It's never marked unless one of their calls that starts no later is on one.
 
 **The earliest call.** The moment at which someone counts as rested is exact: a call from then on
-isn't short after that wrap, and any sooner one is. The time that's found for it is never before
-that moment, when it's read as a call. That it's the first such time, and the one that's shown, is
-only tested.
+isn't short after that wrap, and any sooner one is. Turning that moment into a time on the clock
+never makes it earlier. That the report shows this time, and that no earlier time would do, is only
+tested.
 
 **One day**
-- Its turnarounds are exactly the whole night's whose calls start on that date, unchanged. Each unit
-  lists exactly its calls that start then. Its sheets, and names and wraps to check, are the
-  night's.
+- It has exactly the whole report's calls that start on that date, and the turnarounds that lead to
+  them, unchanged. Stale or missing sheets, and names and wraps to check, are the same in both.
 - Its report is saved after the whole one, and only for the date that was asked for.
 - Each of its short turnarounds has one line to print. Their words and order, and that they're
   printed, are only tested. So is finding a call's date in the time zone.
 
 **Names that look alike**
-- Any two on the merged sheets are listed in one group, and the night is then not all clear. A group
+- Any two on the merged sheets are listed in one group, and the exit code then isn't 0. A group
   has only names from those sheets that look alike, at least two, and none of them twice.
 - The report's heading ends with a warning for each group. No call or turnaround depends on them.
 - Taking the spaces, punctuation and accents out of a name is only tested. So are a warning's words,
@@ -171,8 +171,8 @@ and writing the calls as CSV is only tested.
 **Rebuilds**
 - Every unit's builder is started, for its own schedule and with its own time limit, before any is
   waited for. With `--only`, just one is started, which is the named unit's.
-- A unit is shown as fresh only if its own builder exited by itself with 0, and its sheet is then all that
-  this builder printed. No other sheet is ever kept under that unit's name.
+- A unit's title says "fresh" only if its own builder exited by itself with 0 in this run. Its sheet
+  is then all that this builder printed. No other sheet is ever saved under that unit's name.
 - A unit that failed gets the sheet that was read from its own file, as stale. If that file holds
   what an earlier night saved, and that's still a valid sheet, it's that sheet, with its old date.
 - Two ways of typing a unit's name that match lead to the same file.
@@ -182,32 +182,37 @@ and writing the calls as CSV is only tested.
   every run, and the program would panic if one were.
 
 **Skipped units**
-- The units that are skipped are exactly those that `--only` doesn't name. If it names none, nothing
-  is built.
-- No sheet is kept for a skipped unit. It gets the one that was read from its own file, with its old
-  date, or else is NO SHEET.
-- With a sheet, it counts as fresh exactly if its note of a failure is missing, and is otherwise
-  stale. If it counts as fresh, its title gives its sheet's time, and ends ", not rebuilt".
-- A note is saved for every failed rebuild before the report is, unless the disk refuses it. It's
+- The units that are skipped are exactly those that `--only` doesn't name. If the name is no unit's,
+  nothing is built.
+- Nothing is saved under a skipped unit's name. It's merged with the sheet in its own file, with that
+  sheet's old date, or else is NO SHEET.
+- With a sheet, it's stale if it has a note of a failure (UNIT.failed), even one that can't be read.
+  Otherwise it counts as fresh, and its title gives its sheet's time and ends ", not rebuilt".
+- A run that saves its report has first tried to save a note for each failed rebuild. A note is
   removed only after that unit has kept a new sheet. That it's removed then is only tested.
+- **A skipped unit can count as fresh with a sheet that's out of date.** A run that's interrupted, or
+  that can't save to out/sheets/, may leave an older sheet there and no note. After such a run, do a
+  full `merge` before you use `--only`.
 
 **The report**
 - What's saved is the report of tonight's merge. It has one section for each unit, with one row for
-  each of that unit's calls and no others. The title starts with fresh, STALE or NO SHEET
-  exactly when the unit is that, and the heading names each stale unit. The same goes for a day's
-  report and that day's calls.
-- Every short or undecided turnaround has a row under that title, and so does every other one of a
-  person who's on two units. Nothing else is listed there. A row has the turnaround's own times,
+  each of that unit's calls and no others. A unit's title says fresh, STALE or NO SHEET exactly when
+  the unit is that, and the heading names each stale unit. The same goes for a day's report and that
+  day's calls.
+- Every short or undecided turnaround has a row, and so does every turnaround of a person who's on
+  two units. No row is made up, or put under the wrong verdict. A row has the turnaround's own times,
   travel and rest, and says "rests on stale times" exactly when it's marked.
 - These proofs stop at a table's cells. Laying those out, and writing dates and times of day, is
   only tested.
 
-**The exit code** of a `merge` that saves its report is 3 if a fresh sheet couldn't be kept.
-Otherwise it's 0 exactly when every sheet counts as fresh, no turnaround is short or undecided and
-there are no names or wraps to check, and 1 if not. With `--day`, only that day's turnarounds count,
-and 0 also needs a call that day. It's 2 only if out/ can't be locked, the settings or wraps.csv
-can't be read, `--only` names no unit or the night's work fails. That a night works at all is only
-tested.
+**The exit code**
+- Once `merge` has saved its reports and printed its summary, it's 3 if a fresh sheet couldn't be
+  kept. Otherwise it's 0 exactly when every sheet counts as fresh, no turnaround is short or
+  undecided and there are no names or wraps to check, and 1 if not.
+- With `--day`, only that day's turnarounds count, and 0 also needs a call that day.
+- With a valid command line, it's 2 only if out/ can't be locked, the settings or wraps.csv can't be
+  read, `--only` names no unit, or the run fails before its reports are saved. That a run ever gets
+  as far as saving them is only tested.
 
 ## What's only tested
 Two tests run the whole command for several nights, with builders that crash, hang and garble, and
