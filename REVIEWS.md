@@ -80,3 +80,71 @@ last wrap that's on no sheet.
 - Size: a sheet just under 64 MiB, with 1.76 million calls that all overlap, takes 20 s and 6.2 GiB.
   One name that wraps at 8,000 locations in the same minute takes 14 s, against 0.5 s for 2,000. No
   real production has either.
+
+## 2027-01-07, a second review, at de2ad5e
+No code has changed since the review above, so all that it found still stands. The examples start
+from the same folder `film`.
+
+### Bug
+**4. If out/ is moved or deleted during a run, runs stop taking turns, and the older one replaces
+the newer one's flags with an all-clear.**
+- Input: run `merge film`. Start `merge film --builder ./slow`, where slow is a script that has
+  `callmerge build "$1"; sleep 5`. A second later, `mv film/out film/out-wed`, change Main's wrap on
+  day 13 to 23:00, and run `merge film`. Then let the slow run end.
+- Right answer: report.txt still flags Ann and Cy, as it does if out/ is left alone. NOTES.md says
+  that two runs on the same folder take turns. The slow run could also fail, with exit code 2.
+- It did: the second run didn't wait, and saved "2 short". The slow run then replaced that report and
+  Main's kept sheet with the 19:00 wrap, and exited with 0 and no warning. report.txt has "2 of 2
+  units fresh; 2 turnarounds checked, 0 short, 0 undecided", and so does a later `--only Second`.
+  It's the same after `rm -r film/out`, or if the whole folder is replaced by a copy.
+
+### For the owner to decide
+Each was tried, and follows the rules as they're written. Those likeliest to hurt come first.
+
+9. **A real wrap that's typed on the 12-hour clock is believed.** With planned 19:00 and actual
+   `2027-01-07 11:30`, meaning 23:30, two short nights pass with exit code 0. Should a wrap that's
+   hours early be listed to check?
+10. **A real wrap for everyone misses whoever was due to finish a little sooner.** If Ann was planned
+    to wrap at 18:30 and the unit's 19:00 became 23:30, she keeps 18:30 and isn't flagged. Should the
+    report name the people on that unit's day whom no row fits?
+11. **An early real wrap keeps the planned location.** Ann is to be at the Studio until 18:00, and
+    the Quarry from 19:00 to 22:00. That scene is rained off, so wraps.csv has 18:00 for 22:00. Her
+    05:00 call at the Quarry gets no travel, 11h00 and exit code 0, though she has 10h15. Should a
+    row be able to say where they wrapped?
+12. **A sound builder can fail every night, or at random,** if a helper outlives it by an instant. A
+    Python builder that uses `multiprocessing` with `spawn` was stale in 20 runs of 20. A bash one
+    with `exec 2> >(tee -a log >&2)` left a unit stale in 37 of 100. NOTES.md has the rule, but
+    README.md asks a builder only to print its sheet and exit with 0. Should helpers get a moment?
+13. **Last year's date hides a night.** With day 13 typed as 2026-01-07 and a 23:00 wrap,
+    `--day 2027-01-08` exits with 0. Should a day that's months from the next be listed to check?
+14. **Placeholders are read as names.** A wrap and a call that are both at "TBC" have no travel, so
+    11h00 passes with exit code 0, and isn't undecided. A 23:00 scene for "as above" is nobody's wrap.
+15. **A call after midnight isn't in its shooting day's report.** With Cy on Second's day 14 at
+    2027-01-09 00:30, `--day 2027-01-08` exits with 0. Only report.txt, and the next date's, flag him.
+16. **A move with no time to travel passes within one unit.** Ann can be at the Quarry until 12:00
+    and the Studio from 12:00, with exit code 0. It's flagged if the scenes are on two units.
+17. **A second `--day` replaces the first in silence,** unless there's an `--only`. With a short night
+    before the 8th, `--day 2027-01-08 --day 2027-01-07` exits with 0, and saves no report for the 8th.
+18. **A skipped unit counts as fresh after its `schedule` is set to another file.** It's merged with
+    the old file's sheet, so a 23:00 wrap in the new one gives exit code 0.
+19. **A spreadsheet's blank row (`,,,,`) makes a unit stale,** though wraps.csv may have one. The log
+    says "start isn't like 2027-01-08 06:30", and the report only "the builder exited with code 2".
+
+These also hide a short night with exit code 0, within README.md's limits: a full-width digit
+("Driver １" for "Driver 1"), a column headed `crew2` or `Wrap Loc.`, and the zone `EST` on the night
+that New York's clocks go forward.
+
+### Tried, with nothing else found
+- Calls around every change of the clocks in 2024, 2027 and 2040, in 598 zones, against Python's
+  verdicts, rests and earliest calls. 583 agreed. The other 15 are in Canada, Cuba, Moldova, Morocco
+  and Western Sahara. Python's zone data was 2025b and the program's is 2026f, which is the likely
+  reason, but that wasn't confirmed.
+- 4,000 generated wraps.csv files with blank rows, cells of several lines and mixed line endings, for
+  each wrap and each line number to check. 3,000 schedules, for a lost scene or a clash that isn't
+  flagged. 6,000 damaged schedules, settings, wraps and kept sheets, for a panic.
+- Options in any order, empty or repeated. Extreme or repeated settings. Latin-1 and UTF-16 files.
+  Starting with SIGCHLD ignored, signals blocked, standard streams closed or few descriptors. A merge
+  that's suspended past its time limit, and builders that read the terminal or exit with 0 on SIGTERM.
+- Size: three units for 250 days, with 560,000 calls and 80,000 routes, take 6 s and 1.2 GiB. A
+  million blank rows of wraps, or 16,000 columns, take under a second. Every row is padded to the
+  longest name, so one of 32,767 characters among 187,000 calls gives a 6 GB report in 18 s.
