@@ -86,3 +86,56 @@ expect_merge '--only Second' 1 '1 of 2 units fresh; 0 turnarounds checked, 0 sho
 write_csv main crew,location,call,wrap 'Ann Lee,Studio,2027-01-07 08:00,2027-01-07 19:15'
 expect_merge '--only Main --builder cat' 0 \
   '2 of 2 units fresh; 1 turnaround checked, 0 short, 0 undecided'
+
+# After an all-clear, Main's wrap moves, so that its kept sheet hides two short nights.
+outdate_main() {
+  new_film
+  write_main '2027-01-07 19:00'
+  expect_merge '' 0 '2 of 2 units fresh; 2 turnarounds checked, 0 short, 0 undecided'
+  write_main '2027-01-07 23:00'
+}
+
+expect_main_stale() {
+  expect_merge '--only Second' 1 '1 of 2 units fresh; 2 turnarounds checked, 0 short, 0 undecided'
+  grep -q '^UNIT Main: STALE, from .*, not rebuilt$' film/out/report.txt
+  grep -q '^Ann Lee .* rests on stale times$' film/out/report.txt
+}
+
+# A merge is interrupted while Second's builder runs, and Main's has succeeded or failed.
+cat > builder <<'END'
+#!/bin/sh
+case $1 in
+  *main.csv) "$PROGRAM" build "$1"; touch main-ended; exit "$MAIN_CODE" ;;
+  *) sleep 60 ;;
+esac
+END
+chmod +x builder
+for signal in INT TERM KILL; do
+  for main_code in 0 1; do
+    outdate_main
+    rm -f main-ended
+
+    # The shell has a background command ignore SIGINT.
+    MAIN_CODE=$main_code env --default-signal=INT "$PROGRAM" merge film --builder ./builder &
+    merge=$!
+    timeout 30 sh -c 'until [ -e main-ended ]; do sleep 0.05; done'
+    kill -s "$signal" "$merge"
+    wait "$merge" || true
+    expect_main_stale
+  done
+done
+
+# Main's new sheet can't be kept, but its old one can still be read.
+outdate_main
+(cd film/out/sheets && mv main.json k && ln -s k main.json)
+expect_merge '' 3 '2 of 2 units fresh; 2 turnarounds checked, 2 short, 0 undecided'
+expect_main_stale
+
+rm film/out/sheets/main.json
+expect_merge '--only Main' 1 '2 of 2 units fresh; 2 turnarounds checked, 2 short, 0 undecided'
+expect_merge '--only Second' 1 '2 of 2 units fresh; 2 turnarounds checked, 2 short, 0 undecided'
+
+# The disk has no room for a single byte.
+outdate_main
+(trap '' XFSZ; ulimit -f 0; "$PROGRAM" merge film > /dev/null 2>&1) || [ $? = 2 ]
+expect_main_stale
