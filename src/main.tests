@@ -1,5 +1,6 @@
 // These tests run the real main on a simulated machine.
 import exec { Script }
+import file_details
 import server/scenarios { CommandResult, read_file, run_command, start_command, write_file }
 import ./office_model {
   Day, News, Office, Shifts, UnitNumber, csv_of, date_of, model_settings, unit_names,
@@ -412,6 +413,60 @@ test "after a kill, a power cut or a disk fault, there's a whole report and a sh
   })
 }
 
+// With this in place of `main_sheet`, even `late_call` is short.
+const later_wrap = "{header}Ann,Studio,2027-01-07 08:00,2027-01-07 23:00\n"
+
+// Runs the scene while the file or folder can be read, but not changed.
+fn with_read_only(path: Path, scene: fn()) {
+  scenarios.main_host().run_function(() => file_details.chmod(path, 0o555))
+  scene()
+  scenarios.main_host().run_function(() => file_details.chmod(path, 0o755))
+}
+
+// Main's first sheet was all clear. Once `later` has been started for it, that no longer stands.
+fn expect_no_all_clear_from_older_sheet() {
+  was_started = Exec.calls.has(["later", "./film/main.csv"])
+  night = run_night(prints(late_call), " --only Second")
+  if was_started {
+    expect night.exit_code == 1
+    expect saved_report().contains("23:00") != saved_report().contains("UNIT Main: STALE")
+  }
+}
+
+fn register_later_builder() {
+  Exec.register("later", Script { steps: [:stdout(later_wrap)], code: each(0, 1) }, [
+    "./film/main.csv",
+  ])
+  Exec.register("later", Script { steps: [:stdout(late_call), :sleep(1s)] }, ["./film/second.csv"])
+}
+
+test "after a kill, a power cut or a disk fault, a skipped unit's older sheet gives no all-clear" {
+  with_film(() => {
+    expect run_night(prints(late_call)).exit_code == 0
+    register_later_builder()
+    _ = simulate(() => run_command("merge film --builder later"))
+    expect_no_all_clear_from_older_sheet()
+  })
+}
+
+test "nor does it after a run that couldn't change some part of out/" {
+  (part, exit_code): (Path, Int) = each(
+    ("film/out", 2),
+    ("film/out/report.txt", 2),
+    ("film/out/sheets", 3),
+    ("film/out/sheets/second.json", 3),
+  )
+  with_film(() => {
+    expect run_night(prints(late_call)).exit_code == 0
+    register_later_builder()
+    with_read_only(part, () => {
+      expect run_command("merge film --builder later").exit_code == exit_code
+    })
+
+    expect_no_all_clear_from_older_sheet()
+  })
+}
+
 type Mishap = crashes | hangs | garbles
 
 // What one unit's builder prints, and what then goes wrong, if anything.
@@ -437,8 +492,8 @@ fn Attempt.script(self, unit: Int) -> Script {
   script
 }
 
-// Runs the night on the program and on the model, and compares them.
-fn Night.play(self, edit office: Office, only: UnitNumber?) {
+// Sets the builders up, and tells the model what they'll do. Returns the command line.
+fn Night.prepare(self, edit office: Office, only: UnitNumber?) -> Text {
   for unit, attempt in @attempts {
     if only is none or only == unit {
       Exec.register_once("builder", attempt.script(unit), ["./film/{unit}"])
@@ -453,17 +508,24 @@ fn Night.play(self, edit office: Office, only: UnitNumber?) {
 
   var options = @day.map(day => " --day {date_of(day)}") else ""
   if only is some(unit) { options.add(" --only {unit_names[unit].lower_ascii()}") }
+  "{merge_command}{options}"
+}
+
+// Compares the saved reports with the model's. Returns the model's exit code and output.
+fn Night.expect_reports(self, office: Office) -> (Int, Text) {
+  whole = office.expect_report(saved_report(), none)
+  day = @day else return whole
+  saved = read_file("film/out/{date_of(day)}.txt") else panic("there's no report of the day")
+  office.expect_report(saved, day)
+}
+
+// Runs the night on the program and on the model, and compares them.
+fn Night.play(self, edit office: Office, only: UnitNumber?) {
+  command = @prepare(edit office, only)
   started = Exec.spawn.calls.size
-  run = run_command("{merge_command}{options}")
+  run = run_command(command)
   expect Exec.spawn.calls.size - started == if only is none { 3 } else { 1 }
-
-  var expected = office.expect_report(saved_report(), none)
-  if @day is some(day) {
-    saved = read_file("film/out/{date_of(day)}.txt") else panic("there's no report of the day")
-    expected = office.expect_report(saved, day)
-  }
-
-  expect (Int(run.exit_code), run.stdout) == expected
+  expect (Int(run.exit_code), run.stdout) == @expect_reports(office)
 }
 
 test "night after night, the saved report and the exit code match a slow model" (nights: Nights) {
@@ -479,5 +541,50 @@ test "they match it too when some runs rebuild one unit alone" (runs: [(Night, U
     write_file("film/production.json", model_settings)
     var office = Office {}
     for (night, only) in runs { night.play(edit office, only) }
+  })
+}
+
+// Both leave the kept sheets as they were.
+type Setback = interrupted | sheets_read_only
+
+fn Night.play_with(self, setback: Setback, edit office: Office, only: UnitNumber?) {
+  kept = copy office.sheets
+  command = @prepare(edit office, only)
+  match setback {
+    :interrupted => {
+      // By then, Splinter's builder may have ended, if it isn't the only one.
+      run = start_command(command)
+      scenarios.wait(if only is none { 1.5s } else { 0.5s })
+      run.signal(:kill)
+      _ = run.wait_for_exit(1m)
+    }
+    :sheets_read_only => with_read_only("film/out/sheets", () => {
+      run = run_command(command)
+      (exit_code, output) = @expect_reports(office)
+      has_new_sheet = [0, 1, 2].any(unit => office.is_fresh[unit] and not office.is_skipped[unit])
+      expect (Int(run.exit_code), run.stdout) == (if has_new_sheet { 3 } else { exit_code }, output)
+    })
+  }
+
+  office.keep_nothing(kept)
+}
+
+data Run { night: Night, only: UnitNumber?, setback: Setback? }
+
+test "they match it too after runs that are interrupted or can't keep a sheet" (
+  first: Night,
+  runs: [Run; 3],
+) {
+  with_film(() => {
+    write_file("film/production.json", model_settings)
+    var office = Office {}
+    first.play(edit office, none)
+    for run in runs {
+      if run.setback is some(setback) {
+        run.night.play_with(setback, edit office, run.only)
+      } else {
+        run.night.play(edit office, run.only)
+      }
+    }
   })
 }

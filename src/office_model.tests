@@ -119,6 +119,14 @@ pub fn Office.rebuild(edit self, unit: Int, shifts: [Shift], has_finished: Bool)
 
 pub fn Office.skip(edit self, unit: Int) { @is_skipped[unit] = true }
 
+// The run ended with the sheets that were kept before it, so its rebuilds count for nothing.
+pub fn Office.keep_nothing(edit self, kept: [List<Row>?; 3]) {
+  @sheets = kept
+  for unit in 0..3 {
+    if not @is_skipped[unit] { @is_fresh[unit] = false }
+  }
+}
+
 fn Office.planned(self) -> List<Row> { @sheets.flat_map(sheet => sheet else []) }
 
 pub type Whose = everyone | theirs | bos
