@@ -1,9 +1,7 @@
 # Notes
 
 ## Open questions about the spec
-- Should a unit that `--only` skips count as fresh even if its last rebuild failed? For now it
-  doesn't, since rules 4 and 5 outrank that: it stays stale until it's rebuilt. Otherwise correcting
-  Second would wipe the warning to chase Main, and the marks on its checks, from the report.
+None.
 
 ## Rules that must always hold
 1. A turnaround is flagged exactly when the time from the person's latest wrap on any unit, less
@@ -13,10 +11,9 @@
    without the report flagging them.
 3. Every crew call on every sheet appears once in the report, under its own unit.
 4. A unit whose builder crashed or timed out is never shown as freshly built. Nothing that its
-   builder printed is merged or kept, and it keeps its previous sheet. Skipping it on a later run
-   doesn't make it fresh.
+   builder printed is merged or kept, and it keeps its previous sheet.
 5. A check that involves a stale sheet is still made, and is marked as resting on stale times.
-6. The report is written only after every unit's rebuild has exited.
+6. Reports and sheets are saved only after every unit's rebuild has exited.
 7. A schedule that the built-in builder accepts never gives a call of more than 24 hours, as
    written.
 8. Crew names that look alike never pass with exit code 0, and the warning never changes a call or a
@@ -27,6 +24,8 @@
 11. A call at its earliest time isn't short after that wrap, and any sooner one is.
 12. With `--only`, no other unit's builder is started.
 13. A skipped unit's kept sheet keeps its calls, and the time when it was built.
+14. A unit whose last rebuild failed, was interrupted or wasn't kept never counts as fresh when it's
+    skipped.
 
 ## Other rules
 - Only wraps on the merged sheets are checked, so a person's first call on them has no turnaround,
@@ -58,9 +57,11 @@
   even if its column isn't used. Blank headings may be repeated.
 - A stale sheet is the unit's last good one, however old, with its own dates. The report says when
   it was built. A unit with none that can be read is listed as NO SHEET.
-- A skipped unit's sheet counts as fresh however old it is, unless its last rebuild failed. If the
-  note of a failure can't be read, the unit is stale. If it can't be saved or removed, that's logged,
-  and the exit code doesn't change.
+- A skipped unit's sheet counts as fresh however old it is, unless the unit has a note, even one that
+  can't be read. If a note can't be given its reason, or be removed, that's logged, the unit stays
+  stale when it's skipped, and the exit code doesn't change.
+- A run that stops just after saving a unit's note leaves it stale, though no builder had started.
+  A unit whose name is too long for a note's file is always stale when it's skipped.
 - With `--only`, no option may be given twice, since a first unit would be skipped unnoticed.
 - A sheet that an earlier version kept with two headings for one column still serves as a stale one
   (rule 4). It's read as it was then, with `wrap_location` and not `Wrap Location`.

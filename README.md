@@ -51,9 +51,11 @@ every unit. A skipped unit counts as fresh, puts no mark on a check, and has a t
     UNIT Main: built Thu 2027-01-07 21:00, not rebuilt
 
 - A skipped unit with no kept sheet that can be read is NO SHEET.
-- **One whose last rebuild failed stays stale** until it's rebuilt, with the same warning and marks.
-  That goes by a note in out/sheets/. So it's missed if the log said "failure not noted", or if the
-  failure was under a version without `--only`.
+- **One whose last rebuild failed, was interrupted or wasn't kept stays stale,** with the same
+  warning and marks, until a new sheet is kept for it. That goes by a note, which is saved before its
+  builder starts. Trouble that an earlier version didn't note is missed.
+- If the disk refuses even the note, `merge` exits with 2 and builds nothing. That run leaves no
+  trace of the unit, so it's skipped as if the run had never been tried.
 - A name that's no unit's gives exit code 2, and nothing is built or saved.
 
 **Crew names that look alike** stay two people, so the night between them isn't checked. The office
@@ -115,7 +117,8 @@ underscores, so `Wrap Location` is `wrap_location`. Two headings for one of thes
 file invalid. Any other column is ignored.
 
 **out/** gets report.txt, any day's report, and each unit's last good sheet in sheets/. Beside a
-sheet, UNIT.failed says why that unit's last rebuild failed, if it did.
+sheet, the note UNIT.failed means that a rebuild has begun since it was kept. It's empty, or says why
+that failed. If sheets/ can't take the note, it's in out/ itself.
 
 ## What's proved
 The proofs run from what std/children reports of each builder to the text that's handed to the disk.
@@ -178,21 +181,20 @@ and writing the calls as CSV is only tested.
 - Two ways of typing a unit's name that match lead to the same file.
 - A run takes the lock on out/ before it reads the settings, starts a builder or saves anything.
   That it holds the lock to the end is only tested.
-- Nothing is saved until every builder has been seen to exit. That none was missed is checked on
-  every run, and the program would panic if one were.
+- No report or sheet is saved until every builder has been seen to exit. That none was missed is
+  checked on every run, and the program would panic if one were.
 
 **Skipped units**
 - The units that are skipped are exactly those that `--only` doesn't name. If the name is no unit's,
   nothing is built.
 - Nothing is saved under a skipped unit's name. It's merged with the sheet in its own file, with that
   sheet's old date, or else is NO SHEET.
-- With a sheet, it's stale if it has a note of a failure (UNIT.failed), even one that can't be read.
+- With a sheet, it's stale if it has a note in either place, even one that can't be read.
   Otherwise it counts as fresh, and its title gives its sheet's time and ends ", not rebuilt".
-- A run that saves its report has first tried to save a note for each failed rebuild. A note is
-  removed only after that unit has kept a new sheet. That it's removed then is only tested.
-- **A skipped unit can count as fresh with a sheet that's out of date.** A run that's interrupted, or
-  that can't save to out/sheets/, may leave an older sheet there and no note. After such a run, do a
-  full `merge` before you use `--only`.
+- No builder is started until its unit's note has been saved, unless the disk calls the note's name
+  invalid. A note is removed only after that unit has kept a new sheet. That it's removed then, and
+  that a note with an invalid name can't be read, is only tested.
+- A run that saves its report has first tried to put each failed rebuild's reason in its note.
 
 **The report**
 - What's saved is the report of tonight's merge. It has one section for each unit, with one row for
@@ -215,9 +217,9 @@ and writing the calls as CSV is only tested.
   as far as saving them is only tested.
 
 ## What's only tested
-Two tests run the whole command for several nights, with builders that crash, hang and garble, and
-with real wraps, `--day` and `--only`. They compare each saved report, the output and the exit code
-with a slow model's. These have only tests:
+Three tests run the whole command for several nights, with builders that crash, hang and garble, with
+real wraps, `--day` and `--only`, and with runs that are interrupted or can't keep a sheet. They
+compare each saved report, the output and the exit code with a slow model's. These have only tests:
 - The real children: the command that's run, and that they're stopped in time and leave nothing
   running.
 - That a good build always ends up as a fresh sheet. Only the last step, from a clean exit and valid

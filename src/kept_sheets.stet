@@ -1,5 +1,5 @@
 // Each unit's last good sheet, which is kept for a night on which its rebuild fails or is skipped,
-// and a note of whether a rebuild has failed since.
+// and a note of whether a rebuild has been started since.
 import io
 import json { Json }
 import unicode
@@ -101,13 +101,21 @@ pub fn note_failure(unit: Name, reason: Str, folder: Path) {
   io.save(note_of(unit, folder), reason)
 }
 
+// The note is empty, so that even a full disk has room for it.
+pub fn note_start(unit: Name, folder: Path) {
+  claim if succeeds { io.save returned _ }
+  claim before io.save(path, _, _) { path == note_of(unit, folder) }
+
+  io.save(note_of(unit, folder), "")
+}
+
 pub fn forget_failure(unit: Name, folder: Path) {
   claim before io.remove(path, _) { path == note_of(unit, folder) }
 
   io.remove(note_of(unit, folder))
 }
 
-// Returns why the unit's last rebuild failed, or none if it didn't.
+// Returns why no sheet was kept from the unit's last rebuild, or none if one was.
 pub fn last_failure(unit: Name, folder: Path) -> Text? {
   claim (result is none) == was_missing(note_of(unit, folder))
 
@@ -116,5 +124,5 @@ pub fn last_failure(unit: Name, folder: Path) -> Text? {
     return "its last rebuild may have failed: {e}"
   }
 
-  note.utf8_lossy()
+  if note.is_empty() { "its last rebuild was cut short or wasn't kept" } else { note.utf8_lossy() }
 }

@@ -429,7 +429,7 @@ fn expect_no_all_clear_from_older_sheet() {
   night = run_night(prints(late_call), " --only Second")
   if was_started {
     expect night.exit_code == 1
-    expect saved_report().contains("23:00") != saved_report().contains("UNIT Main: STALE")
+    expect saved_report().contains("23:00") or saved_report().contains("UNIT Main: STALE")
   }
 }
 

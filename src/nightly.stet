@@ -45,15 +45,44 @@ fn day_file_in(out: Path, date: Date) -> Path { "{out}/{date.text()}.txt" }
 
 fn save_day_report(out: Path, date: Date, text: Str) { io.save(day_file_in(out, date), text) }
 
-// The notes are for a later run that skips the unit, so tonight's goes on whatever happens to them.
+// From here until its new sheet is kept, the unit is stale to any run that skips it, however this
+// one ends. If sheets/ refuses the note, it goes beside the report, which may still be saved.
+fn note_start(unit: Name, out: Path) {
+  claim if succeeds {
+    kept_sheets.note_start(unit, sheets_folder_in(out)) returned _
+      or kept_sheets.note_start(unit, out) returned _
+      or any kept_sheets.note_start(_, _) failed error { error.reason is :invalid }
+  }
+
+  kept_sheets.note_start(unit, sheets_folder_in(out)) catch e {
+    // If the name is too long for a note, then none can be read either, which counts as a failure.
+    if e.reason is not :invalid { kept_sheets.note_start(unit, out) }
+  }
+}
+
+fn last_failure_of(unit: Name, out: Path) -> Text? {
+  claim if result is none {
+    kept_sheets.last_failure(unit, sheets_folder_in(out)) returned none
+      and kept_sheets.last_failure(unit, out) returned none
+  } else {
+    kept_sheets.last_failure(unit) returned some(_)
+  }
+
+  kept_sheets.last_failure(unit, sheets_folder_in(out)) else kept_sheets.last_failure(unit, out)
+}
+
+// The unit stays stale if either of these fails, so tonight's run goes on.
 fn note_failure(unit: Name, failure: Failure, folder: Path) {
   kept_sheets.note_failure(unit, failure.reason(), folder) catch e {
     logging.error("failure not noted", [("unit", "{unit.typed}"), ("reason", "{e}")])
   }
 }
 
-fn forget_failure(unit: Name, folder: Path) {
-  kept_sheets.forget_failure(unit, folder) catch e {
+fn forget_failure(unit: Name, out: Path) {
+  {
+    kept_sheets.forget_failure(unit, sheets_folder_in(out))
+    kept_sheets.forget_failure(unit, out)
+  } catch e {
     logging.error("old failure still noted", [("unit", "{unit.typed}"), ("reason", "{e}")])
   }
 }
@@ -76,7 +105,7 @@ spec fn are_their_own(units: [UnitSheet], production: Production, rebuilds: [Reb
     unit.name == name.typed and any kept_sheets.previous(owner, _, _) returned previous {
       owner == name
         and if rebuilds[at].outcome is :skipped {
-          any kept_sheets.last_failure(noted, _) returned failure {
+          any last_failure_of(noted, _) returned failure {
             noted == name and unit.standing == Standing.choose(:skipped, previous, failure)
           }
         } else {
@@ -106,6 +135,12 @@ spec fn is_wanted(name: Name, production: Production, only: Int?) -> Bool {
   any at, unit in production.units { unit.name == name and (only is none or only == at) }
 }
 
+spec fn have_builders_exited(production: Production, only: Int?) -> Bool {
+  rebuild.rebuild_all returned _ and every at in 0..production.units.size {
+    if only is none or only == at { rebuild.has_exited(at) }
+  }
+}
+
 // The caller holds the lock on `out`. `only` is the position of a unit to rebuild alone.
 pub fn run(
   production: Production,
@@ -115,12 +150,8 @@ pub fn run(
   day: Date?,
   only: Int?,
 ) -> Night {
-  claim before io.save(_, _) { rebuild.rebuild_all returned _ }
-  claim before io.save(_, _) {
-    every at in 0..production.units.size {
-      if only is none or only == at { rebuild.has_exited(at) }
-    }
-  }
+  claim before kept_sheets.keep(_, _, _) { have_builders_exited(production, only) }
+  claim before save_report(_, _) { have_builders_exited(production, only) }
 
   claim never uses files except [files.read, io.make_folders, io.save, io.remove, exec.start]
   claim never uses io.remove except [kept_sheets.forget_failure]
@@ -138,11 +169,12 @@ pub fn run(
   }
 
   // What's saved is the report of that merge, and then of the day that was asked for. Nothing else
-  // is saved but the kept sheets and the notes of failures.
+  // is saved but the kept sheets and their notes.
   claim never uses io.save except [
     save_report,
     save_day_report,
     kept_sheets.keep,
+    kept_sheets.note_start,
     kept_sheets.note_failure,
   ]
   claim save_report.calls.size <= 1 and save_day_report.calls.size <= 1
@@ -198,8 +230,14 @@ pub fn run(
     folder == sheets_folder_in(out) and identical(time_zone, production.time_zone)
   }
 
-  // Every failure is noted before the report, if the disk lets it be, and only a new sheet clears
-  // it.
+  // No builder starts until its unit has a note, and only a new sheet clears that. The reason for
+  // a failure is added before the report, if the disk lets it be.
+  claim before rebuild.rebuild_all(_, _, _) {
+    every at, unit in production.units {
+      if only is none or only == at { note_start(unit.name, out) returned _ }
+    }
+  }
+
   claim before save_report(_, _) {
     any rebuild.rebuild_all(_, _, _) returned rebuilds {
       are_noted_if_failed(rebuilds, production, sheets_folder_in(out))
@@ -207,14 +245,18 @@ pub fn run(
   }
 
   claim before kept_sheets.forget_failure(name, _) { kept_sheets.keep(name) returned _ }
-  claim before kept_sheets.last_failure(_, folder) { folder == sheets_folder_in(out) }
+  claim before last_failure_of(_, folder) { folder == out }
 
   // Nothing is saved or removed for a skipped unit.
   claim before kept_sheets.keep(name, _, _) { is_wanted(name, production, only) }
+  claim before kept_sheets.note_start(name, _) { is_wanted(name, production, only) }
   claim before kept_sheets.note_failure(name, _, _) { is_wanted(name, production, only) }
 
   sheets_folder = sheets_folder_in(out)
   io.make_folders(sheets_folder)
+  for at, unit in production.units {
+    if not rebuild.is_skipped(at, only) { note_start(unit.name, out) }
+  }
 
   rebuilds = rebuild.rebuild_all(production, builder, only)
   var units = List<UnitSheet>(), kept_every_sheet = true
@@ -226,11 +268,7 @@ pub fn run(
 
     name = production.units[at].name
     previous = kept_sheets.previous(name, sheets_folder, production.time_zone)
-    last_failure = if rebuilt.outcome is :skipped {
-      kept_sheets.last_failure(name, sheets_folder)
-    } else {
-      none
-    }
+    last_failure = if rebuilt.outcome is :skipped { last_failure_of(name, out) } else { none }
 
     standing = Standing.choose(rebuilt.outcome, previous, last_failure)
     unit = UnitSheet { name: name.typed, standing }
@@ -242,7 +280,7 @@ pub fn run(
     if unit.standing is :fresh(sheet) {
       {
         kept_sheets.keep(name, sheet, sheets_folder)
-        forget_failure(name, sheets_folder)  // Not sooner, or the stale sheet could pass as good.
+        forget_failure(name, out)  // Not sooner, or the stale sheet could pass as good.
       } catch e {
         logging.error("sheet not kept", [("unit", "{unit.name}"), ("reason", "{e}")])
         kept_every_sheet = false

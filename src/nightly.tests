@@ -35,17 +35,17 @@ fn run_night(endings: [Ending], crew: Str, day: Date? = none) -> Night {
 // std/children hears this once for each child, whereas it may wait for the same one twice.
 fn exits_so_far() -> Int { Exec.has_ended.calls.count(call => call.result == true) }
 
-test "nothing is written until every unit's builder has exited, however they end" {
+test "no report or sheet is written until every unit's builder has exited, however they end" {
   _ = run_night(
     [each(Ending.all), each(Ending.all), each(Ending.all)],
     "Ann",
     each(none, Date.of(2027, 1, 8)),
   )
 
-  // Every save begins with a draft, and ends by publishing it.
+  // Every save begins with a draft, and ends by publishing it. Only the empty notes come first.
   expect Disk.publish called and io.exists("out/report.txt")
-  expect before Disk.draft { exits_so_far() == units.size }
-  expect before Disk.publish { exits_so_far() == units.size }
+  expect before Disk.draft(_, name) { exits_so_far() == units.size or name.ends_with(".failed") }
+  expect before Disk.publish { exits_so_far() == units.size or Exec.spawn never called }
 
   // No builder waits for another.
   expect before Exec.spawn { exits_so_far() == 0 }
@@ -60,7 +60,20 @@ test "a failure is noted until the unit has kept a new sheet" {
   io.make_folders("out/sheets/splinter.json")
   _ = run_night([:quick, :hang, :quick], "New")
   expect units.map(unit => last_failure(unit) else "none")
-    == ["none", "the builder timed out", "the builder exited with code 139"]
+    == ["none", "the builder timed out", "its last rebuild was cut short or wasn't kept"]
+}
+
+test "no builder is started if the disk refuses its unit's note" {
+  Fs.denied = ["out/sheets/second.failed", "out/second.failed"]
+  expect run_night([:quick, :quick, :quick], "Ann") fails io.Error { reason: :denied, .. }
+  expect Exec.calls.is_empty()
+}
+
+test "a unit whose name is too long for a note is still rebuilt, but is stale when it's skipped" {
+  film = Production.parse(settings.replace("Main", "M".repeat(250)), "film")
+  Exec.register("builder", Script { steps: [:stdout("crew,location,call,wrap")] })
+  expect run(film, "builder", "out", [], none, none).merged.units[0].standing is :fresh(_)
+  expect run(film, "builder", "out", [], none, 1).merged.units[0].standing is :stale(_, _)
 }
 
 test "a note that can't be saved or removed doesn't change the night" {

@@ -129,7 +129,7 @@ spec fn are_recorded(runs: [Run]) -> Bool {
   }
 }
 
-fn is_skipped(unit: Int, only: Int?) -> Bool { only is some(chosen) and chosen != unit }
+pub fn is_skipped(unit: Int, only: Int?) -> Bool { only is some(chosen) and chosen != unit }
 
 // A skipped unit's run is left empty.
 fn run_builders(production: Production, builder: Setting?, only: Int?) -> List<Run> {
