@@ -99,3 +99,29 @@ write_csv wraps unit,actual 'Main,2027-01-07 21:30'
 expect_merge '' 2
 grep -qxF "callmerge: film/wraps.csv: there's no planned column" err
 [ -z "$(ls -A film/out)" ]
+
+# Ann is short if Main wraps at 21:00. Only Cy went home at 18:00.
+new_late_film() {
+  new_film
+  write_csv main "$scenes" \
+    '13,Studio,2027-01-07 08:00,2027-01-07 21:00,Ann Lee; Cy Marsh' \
+    '14,Studio,2027-01-08 08:00,2027-01-08 19:00,Cy Marsh'
+}
+early='Main,2027-01-07 21:00,2027-01-07 18:00'
+
+new_late_film
+write_csv wraps 'unit,planned,actual,Crew Name' "$early,Cy Marsh"
+expect_merge '' 2
+grep -q '"Crew Name".* crew column' err
+[ -z "$(ls -A film/out)" ]
+
+write_csv wraps unit,planned,actual, "$early," "$early,Cy Marsh"
+expect_merge '' 2
+grep -q 'blank heading.* crew column' err
+[ -z "$(ls -A film/out)" ]
+
+write_csv wraps "$wraps,note" "$early,Cy Marsh,sent home early"
+expect_merge '' 1 '2 of 2 units fresh; 2 turnarounds checked, 1 short, 0 undecided'
+
+write_csv wraps unit,planned,actual,note, "$early,,"
+expect_merge '' 0 '2 of 2 units fresh; 2 turnarounds checked, 0 short, 0 undecided'
