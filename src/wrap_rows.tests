@@ -34,6 +34,74 @@ test "the crew column is optional" {
     == rows_in("{header}{good}")
 }
 
+// A column that the office has added. Its heading may be anything that isn't one of ours.
+type Heading = blank | crew_name | like_crew | other(Text)
+type Cell = empty | spaces | name | other(Text)
+data Column { heading: Heading, cells: [Cell; 2], is_first: Bool }
+type Columns = List<Column> where it.size <= 3
+
+fn quoted(text: Str) -> Text { "\"{text.replace("\"", "\"\"")}\"" }
+
+fn Column.title(self, at: Int) -> Text {
+  match @heading {
+    :blank => ""
+    :crew_name => "Crew Name {at}"
+    :like_crew => "CREW{at}"
+    :other(text) => "{at}{text}#"
+  }
+}
+
+fn Cell.text(self) -> Text {
+  match self {
+    :empty => ""
+    :spaces => " \u{a0}\t"
+    :name => "Cy Marsh"
+    :other(text) => "{text.replace("\n", "").replace("\r", "")}?"
+  }
+}
+
+// Adds the columns to a header and two rows.
+fn widened(take lines: List<Text>, columns: [Column]) -> Text {
+  for at, column in columns {
+    added = [column.title(at), column.cells[0].text(), column.cells[1].text()]
+    for number, cell in added {
+      line = lines[number]
+      lines[number] = if column.is_first {
+        "{quoted(cell)},{line}"
+      } else {
+        "{line},{quoted(cell)}"
+      }
+    }
+  }
+
+  lines.join("\n")
+}
+
+fn readings_in(text: Str) -> List<Reading> { rows_in(text).map(row => row.reading) }
+
+test "with no crew column, nothing that's typed in a row is passed over" (columns: Columns) {
+  lines: List<Text> = ["unit,planned,actual", good.trim_suffix(","), good.trim_suffix(",")]
+  filled = List
+    .filled_by(columns.size, at => at)
+    .filter(at => columns[at].cells.any(cell => cell is :name | :other(_)))
+  readings = readings_in(widened(lines, columns)) catch Unreadable(e) {
+    expect e.reason.contains("crew column")
+    expect filled.any(at => {
+      title = columns[at].title(at)
+      e.reason.contains(if title.is_empty() { "blank heading" } else { title })
+    })
+
+    return
+  }
+
+  expect filled.is_empty() and readings == readings_in(lines.join("\n"))
+}
+
+test "with a crew column, other columns make no difference" (columns: Columns) {
+  lines: List<Text> = ["unit,planned,actual,C-rew", good, "{good}Ann"]
+  expect readings_in(widened(lines, columns)) == readings_in(lines.join("\n"))
+}
+
 table BadRow | text: Str                                   | problem: Str {
   no_unit    | ",2027-01-07 19:00,2027-01-07 21:30,"       | "unit is blank"
   only_crew  | ",,,Ann"                                    | "unit is blank"
