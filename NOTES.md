@@ -26,6 +26,8 @@ None.
 13. A skipped unit's kept sheet keeps its calls, and the time when it was built.
 14. A unit whose last rebuild failed, was interrupted or wasn't kept never counts as fresh when it's
     skipped.
+15. A row of wraps.csv is never taken as everyone's while it has a value that isn't read, unless the
+    file has a `crew` column.
 
 ## Other rules
 - Only wraps on the merged sheets are checked, so a person's first call on them has no turnaround,
@@ -72,6 +74,8 @@ None.
 - A row of wraps.csv is blank if all its cells are, however many it has, even above the header. A
   file with no header can't be read, even if it's empty. Nor can one with any other row that has
   too few or too many cells.
+- A cell or a heading in wraps.csv is blank if it has only spaces and invisible characters. With no
+  `crew` column, only the first value in another column is named, with its line.
 - A row that's left out beats no other. Its `actual` is tested against every call that it fits, even
   one for which another row would beat it. Rows to check are listed in the file's order.
 - A wrap is marked "(actual)" even if it's the same as the planned one.

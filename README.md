@@ -111,10 +111,13 @@ break.
   its wrap is changed there, delete its rows too.
 - If the file can't be read as CSV with those columns, the exit code is 2, and nothing is built or
   saved. Each row needs a cell for every column, so keep the comma before a blank `crew`.
+- **With no `crew` column, a value in any other column** than those three gives exit code 2 as well,
+  even under a blank heading, since it may be a name under `Crew Name`. The message gives the
+  heading. To keep notes there, add a `crew` column. A column whose cells are all blank does no harm.
 
 **Headings** in schedules, sheets and wraps.csv match ignoring case, spaces, hyphens and
 underscores, so `Wrap Location` is `wrap_location`. Two headings for one of these columns make the
-file invalid. Any other column is ignored.
+file invalid. Any other column is ignored, except in a wraps.csv with no `crew` column.
 
 **out/** gets report.txt, any day's report, and each unit's last good sheet in sheets/. Beside a
 sheet, the note UNIT.failed means that a rebuild has begun since it was kept. It's empty, or says why

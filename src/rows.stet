@@ -7,14 +7,27 @@ import ./names { Name }
 // Why a sheet, or the schedule that it's built from, can't be used.
 pub data Unreadable { reason: Text }
 
-// The current row of a CSV file with named columns.
-pub data Row { reader: read csv.Reader }
+// The current row of a CSV file with named columns. `typed_headings` are as the file has them.
+pub data Row { reader: read csv.Reader, typed_headings: [Text] }
 
 // What's wrong with one row.
 pub data Refusal { problem: Text }
 
+pub fn is_blank(cell: Str) -> Bool { Name.parse(cell) is none }
+
 // A column that the file doesn't have is blank.
 pub fn Row.cell(self, column: Str) -> Str { (@reader.get(column) else "").trim() }
+
+pub fn Row.has(self, column: Str) -> Bool { @reader.names.has(column) }
+
+// Returns the heading, as it's typed, of the first value that's in none of these columns.
+pub fn Row.heading_outside(self, columns: [Str]) -> Str? {
+  for at, cell in @reader.row {
+    if not columns.has(@reader.names[at]) and not is_blank(cell) { return @typed_headings[at] }
+  }
+
+  none
+}
 
 pub fn Row.name(self, column: Str) -> Name {
   Name.parse(@cell(column)) else fail Refusal { problem: "{column} is blank" }
@@ -63,6 +76,7 @@ pub fn read_rows<T: Owned>(
   headings: Headings = :loose,
 ) -> List<T> {
   var reader = csv.named_reader(text, ',') catch e { fail Unreadable { reason: "{e}" } }
+  typed_headings = copy reader.names
   loosely_matched = if headings is :loose { required + optional } else { [] }
   reader.rename_columns(heading => column_under(heading, loosely_matched)) catch e {
     fail Unreadable { reason: "{e}" }
@@ -74,7 +88,7 @@ pub fn read_rows<T: Owned>(
 
   var converted = List<T>()
   while (reader.next() catch e { fail Unreadable { reason: "{e}" } }) {
-    converted.push(convert(Row { reader }) catch e {
+    converted.push(convert(Row { reader, typed_headings }) catch e {
       fail Unreadable { reason: "line {reader.line}: {e.problem}" }
     })
   }
@@ -87,7 +101,7 @@ pub fn read_rows<T: Owned>(
 pub fn without_blank_rows(text: Str) -> Text {
   var lines = text.split('\n').list(), reader = csv.reader(text, ',')
   while (reader.next() catch e { fail Unreadable { reason: "{e}" } }) {
-    if reader.row.all(cell => Name.parse(cell) is none) {
+    if reader.row.all(cell => is_blank(cell)) {
       line_breaks = reader.row.sum(cell => cell.count("\n"))
       for line in reader.line..=reader.line + line_breaks { lines[line - 1] = "" }
     }
