@@ -1,6 +1,7 @@
 // These tests run the real main on a simulated machine.
 import exec { Script }
 import file_details
+import sim
 import server/scenarios { CommandResult, read_file, run_command, start_command, write_file }
 import ./office_model {
   Day, News, Office, Shifts, UnitNumber, csv_of, date_of, model_settings, unit_names,
@@ -464,6 +465,67 @@ test "nor does it after a run that couldn't change some part of out/" {
     })
 
     expect_no_all_clear_from_older_sheet()
+  })
+}
+
+// Each file below the folder, with what's in it.
+fn files_in(folder: Path) -> List<(Text, Text)> {
+  scenarios.main_host().run_function(() => {
+    io
+      .walk(folder, _ => true)
+      .filter(entry => entry.stat.kind is :file)
+      .map(entry => (entry.name, io.read_text(entry.path)))
+  })
+}
+
+fn is_out_locked() -> Bool {
+  scenarios.main_host().run_function(() => {
+    _ = io.lock("film/out/", 0s) catch io.Error { reason: :busy, .. } { return true }
+    false
+  })
+}
+
+const last_operation = 200
+
+type Upheaval = moves_out | deletes_out | copies_film
+
+fn Upheaval.happen(self) {
+  copied = if self is :copies_film { files_in("film") } else { [] }
+  scenarios.main_host().run_function(() => match self {
+    :moves_out => io.rename("film/out", "moved")
+    :deletes_out => io.remove_tree("film/out")
+    :copies_film => io.rename("film", "moved")
+  })
+
+  for (name, text) in copied { write_file("film/{name}", text) }
+}
+
+// The older run keeps Main's sheet and notes Second's failure. The newer does the opposite, so each
+// of the older one's saves and removals would undo something. A run's age counts from its turn.
+test "wherever an older run has got to when out/ is taken away, what a newer one saves stands" {
+  set_time_limit(120s)
+  upheaval = each(Upheaval.all)
+  operation = each(1..=last_operation)
+  with_film(() => {
+    expect run_night(prints(late_call)).exit_code == 0
+    Exec.register("older", prints(main_sheet), ["./film/main.csv"])
+    Exec.register("older", Script { code: 1 }, ["./film/second.csv"])
+    Exec.register("newer", Script { code: 2 }, ["./film/main.csv"])
+    Exec.register("newer", prints(early_call), ["./film/second.csv"])
+    (_, newer) = sim.pause_at_file_operation(
+      operation,
+      1m,
+      () => run_command("merge film --builder older --day 2027-01-08"),
+      _ => {
+        had_turn = is_out_locked()
+        upheaval.happen()
+        expect run_command("merge film --builder newer --day 2027-01-08").exit_code == 1
+        (had_turn, files_in("film/out"))
+      },
+    )
+
+    if operation == last_operation { expect newer is none }  // So no operation was left out.
+    if newer is some((true, saved)) { expect files_in("film/out") == saved }
   })
 }
 
