@@ -28,6 +28,7 @@ None.
     skipped.
 15. A row of wraps.csv is never taken as everyone's while it has a value that isn't read, unless the
     file has a `crew` column.
+16. An older run never replaces or removes what a newer one saved.
 
 ## Other rules
 - Only wraps on the merged sheets are checked, so a person's first call on them has no turnaround,
@@ -70,7 +71,8 @@ None.
 - Turnarounds with enough rest are listed only for people who are on more than one unit. In a day's
   report too, that's on any dates.
 - A unit's calls are listed in its builder's order.
-- Two runs on the same folder take turns. Each reads the settings and wraps.csv when its turn comes.
+- A run reads the settings and wraps.csv when its turn comes, and its age counts from then. One that
+  loses out/ exits with 2 even if no newer run has come.
 - A row of wraps.csv is blank if all its cells are, however many it has, even above the header. A
   file with no header can't be read, even if it's empty. Nor can one with any other row that has
   too few or too many cells.

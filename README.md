@@ -58,6 +58,13 @@ every unit. A skipped unit counts as fresh, puts no mark on a check, and has a t
   trace of the unit, so it's skipped as if the run had never been tried.
 - A name that's no unit's gives exit code 2, and nothing is built or saved.
 
+**Two runs on one folder take turns.** If out/ is moved, deleted or replaced during a run, even along
+with the whole folder, a newer run doesn't wait. The older one then saves nothing more, and exits
+with 2. Two limits are left:
+- Runs on different machines may not take turns, since a lock on an NFS or SMB folder may be local.
+- Only out/ itself is watched. If a newer run's files are put by hand in the out/ or sheets/ that an
+  older run is still using, it can replace them.
+
 **Crew names that look alike** stay two people, so the night between them isn't checked. The office
 is told at the end of the report's heading, and the summary counts the names:
 
@@ -124,7 +131,8 @@ sheet, the note UNIT.failed means that a rebuild has begun since it was kept. It
 that failed. If sheets/ can't take the note, it's in out/ itself.
 
 ## What's proved
-The proofs run from what std/children reports of each builder to the text that's handed to the disk.
+The proofs run from what std/children reports of each builder to the text that's handed over to be
+saved.
 They take the settings, each sheet's calls and the rows of wraps.csv as they were read, and names as
 they were matched. Each is about one run: that a later run finds what an earlier one saved in out/
 is only tested.
@@ -184,6 +192,9 @@ and writing the calls as CSV is only tested.
 - Two ways of typing a unit's name that match lead to the same file.
 - A run takes the lock on out/ before it reads the settings, starts a builder or saves anything.
   That it holds the lock to the end is only tested.
+- Every file is saved or removed by one of two functions, which first check that out/ is still the
+  folder that was locked. That check, and that a save writes the text that it's given, are only
+  tested.
 - No report or sheet is saved until every builder has been seen to exit. That none was missed is
   checked on every run, and the program would panic if one were.
 
@@ -233,4 +244,4 @@ compare each saved report, the output and the exit code with a slow model's. The
 - That no call gets two turnarounds, and which of two tied wraps with the same verdict is shown.
 - The report's layout, column headings, other notes and summary line, and the log.
 - Where the files go, and that no two units, or a sheet and a note, share one.
-- Two runs at once, and a kill, a power cut or a disk fault during one.
+- Two runs at once, out/ being taken away during one, and a kill, a power cut or a disk fault.

@@ -6,6 +6,7 @@ import unicode
 import zone { Zone }
 import ./names { Name }
 import ./sheets { Sheet }
+import ./turns { Turn }
 
 data KeptSheet { built_at: Moment, csv: Text }
 
@@ -32,15 +33,15 @@ fn read_file(unit: Name, folder: Path) -> List<u8> {
   }
 }
 
-pub fn keep(unit: Name, sheet: Sheet, folder: Path) {
-  claim if succeeds { io.save returned _ }
-  claim before io.save(path, contents, _) {
+pub fn keep(unit: Name, sheet: Sheet, folder: Path, turn: Turn) {
+  claim if succeeds { Turn.save returned _ }
+  claim before Turn.save(_, path, contents) {
     path == file_of(unit, folder)
       and json.spells(contents, KeptSheet { built_at: sheet.built_at, csv: sheet.csv })
   }
 
   kept = KeptSheet { built_at: sheet.built_at, csv: sheet.csv }
-  io.save(file_of(unit, folder), json.encode(kept))
+  turn.save(file_of(unit, folder), json.encode(kept))
 }
 
 spec fn was_missing(file: Path) -> Bool {
@@ -92,27 +93,29 @@ pub fn previous(unit: Name, folder: Path, time_zone: Zone) -> Previous {
 }
 
 // It has a file of its own, so that a failure never touches the sheet, even one that can't be read.
-fn note_of(unit: Name, folder: Path) -> Path { "{folder}/{unit.key}.failed" }
+fn note_name(unit: Name) -> Text { "{unit.key}.failed" }
 
-pub fn note_failure(unit: Name, reason: Str, folder: Path) {
-  claim if succeeds { io.save returned _ }
-  claim before io.save(path, _, _) { path == note_of(unit, folder) }
+fn note_of(unit: Name, folder: Path) -> Path { "{folder}/{note_name(unit)}" }
 
-  io.save(note_of(unit, folder), reason)
+pub fn note_failure(unit: Name, reason: Str, folder: Path, turn: Turn) {
+  claim if succeeds { Turn.save returned _ }
+  claim before Turn.save(_, path, _) { path == note_of(unit, folder) }
+
+  turn.save(note_of(unit, folder), reason)
 }
 
 // The note is empty, so that even a full disk has room for it.
-pub fn note_start(unit: Name, folder: Path) {
-  claim if succeeds { io.save returned _ }
-  claim before io.save(path, _, _) { path == note_of(unit, folder) }
+pub fn note_start(unit: Name, folder: Path, turn: Turn) {
+  claim if succeeds { Turn.save returned _ }
+  claim before Turn.save(_, path, _) { path == note_of(unit, folder) }
 
-  io.save(note_of(unit, folder), "")
+  turn.save(note_of(unit, folder), "")
 }
 
-pub fn forget_failure(unit: Name, folder: Path) {
-  claim before io.remove(path, _) { path == note_of(unit, folder) }
+pub fn forget_failure(unit: Name, folder: Path, turn: Turn) {
+  claim before Turn.remove(_, place, name) { place == folder and name == note_name(unit) }
 
-  io.remove(note_of(unit, folder))
+  turn.remove(folder, note_name(unit))
 }
 
 // Returns why no sheet was kept from the unit's last rebuild, or none if one was.

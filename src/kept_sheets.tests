@@ -4,12 +4,14 @@ with Fs, Disk, FileInfo, FileControl = FakeDisk.new()
 
 fn unit(name: Str) -> Name { Name.parse(name) else panic("a blank name") }
 
+fn turn() -> Turn { Turn.wait_at("sheets") }
+
 test "a kept sheet comes back as it was built, for its own unit only" {
   utc = Zone.new_utc()
   text = "crew,location,call,wrap\nAnn,Studio,2027-01-08 07:00,2027-01-08 19:00\n"
   sheet = Sheet.parse(text, Moment.epoch() + 5h, utc)
   io.make_folders("sheets")
-  keep(unit("Second Unit"), sheet, "sheets")
+  keep(unit("Second Unit"), sheet, "sheets", turn())
 
   expect previous(unit("second unit"), "sheets", utc) is :found(found)
     and (found.built_at, found.calls) == (sheet.built_at, sheet.calls)
@@ -31,6 +33,7 @@ test "units whose names are alike, or look like paths, don't share a file" {
       unit(name),
       Sheet.parse("crew,location,call,wrap", Moment.epoch() + 1h * at, utc),
       "sheets",
+      turn(),
     )
   }
 
@@ -48,7 +51,7 @@ test "a sheet that this version or an earlier one kept is found, until a newer o
   io.save("sheets/{file}", `{"built_at": "1970-01-01T00:00:00Z", "csv": "crew,location,call,wrap"}`)
   expect previous(name, "sheets", utc) is :found(first) and first.built_at == Moment.epoch()
 
-  keep(name, Sheet.parse("crew,location,call,wrap", Moment.epoch() + 24h, utc), "sheets")
+  keep(name, Sheet.parse("crew,location,call,wrap", Moment.epoch() + 24h, utc), "sheets", turn())
   expect previous(name, "sheets", utc) is :found(second) and second.built_at == Moment.epoch() + 24h
 }
 
@@ -58,7 +61,7 @@ test "a unit keeps its last good sheet when its name is retyped, and when it's t
   names = ["Director's Unit", "Director’s Unit", "Director's Unit"]
   for night, name in names[..2] {
     built_at = Moment.epoch() + 24h * night
-    keep(unit(name), Sheet.parse("crew,location,call,wrap", built_at, utc), "sheets")
+    keep(unit(name), Sheet.parse("crew,location,call,wrap", built_at, utc), "sheets", turn())
     expect previous(unit(names[night + 1]), "sheets", utc) is :found(found)
       and found.built_at == built_at
   }
@@ -90,16 +93,16 @@ test "a failure is remembered for its own unit until it's forgotten, and leaves 
   utc = Zone.new_utc()
   sheet = Sheet.parse("crew,location,call,wrap", Moment.epoch(), utc)
   io.make_folders("sheets")
-  keep(unit("Main"), sheet, "sheets")
-  keep(unit("Main.failed"), sheet, "sheets")
+  keep(unit("Main"), sheet, "sheets", turn())
+  keep(unit("Main.failed"), sheet, "sheets", turn())
   expect last_failure(unit("Main"), "sheets") is none
 
-  note_failure(unit("Main"), "it hung", "sheets")
+  note_failure(unit("Main"), "it hung", "sheets", turn())
   expect last_failure(unit("MAIN"), "sheets") == "it hung"
   expect last_failure(unit("Main.failed"), "sheets") is none
   expect previous(unit("Main"), "sheets", utc) == :found(sheet)
 
-  forget_failure(unit("main"), "sheets")
+  forget_failure(unit("main"), "sheets", turn())
   expect last_failure(unit("Main"), "sheets") is none
   expect previous(unit("Main"), "sheets", utc) == :found(sheet)
 }

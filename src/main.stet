@@ -1,5 +1,6 @@
 // The command line of callmerge.
 import cli
+import exec
 import io
 import system
 import time { Date }
@@ -9,6 +10,7 @@ import ./production { Production }
 import ./rebuild
 import ./report
 import ./rows { Unreadable }
+import ./turns { Turn }
 import ./wrap_rows { WrapRow }
 
 // Rebuilds each unit's call sheet, merges the sheets, and flags short turnarounds.
@@ -38,11 +40,9 @@ fn give_up(message: Str) -> u8 {
   io.report(could_not_run, "callmerge: {system.unquoted_line(message)}")
 }
 
-// Runs take turns, or a slow one could replace newer sheets or settings with older ones.
-fn wait_for_turn(settings_file: Path, out: Path) -> io.Lock {
+fn wait_for_turn(settings_file: Path, out: Path) -> Turn {
   _ = io.open(settings_file)  // This fails first, so that a mistyped folder isn't created.
-  io.make_folders(out)
-  io.lock("{out}/")
+  Turn.wait_at(out)
 }
 
 fn read_wraps(file: Path, film: Production) -> List<WrapRow> {
@@ -100,12 +100,20 @@ fn merge(folder: Path, builder_program: Setting?, day: Date?, only_name: Text?) 
   claim before io.read_text(_, _) { io.lock returned _ }
   claim before io.read(_, _) { io.lock returned _ }
   claim before rebuild.rebuild_all(_, _, _) { io.lock returned _ }
-  claim before io.save(_, _, _) { io.lock returned _ }
-  claim before io.remove(_, _) { io.lock returned _ }
+  claim before Turn.save(_, _, _) { io.lock returned _ }
+  claim before Turn.remove(_, _, _) { io.lock returned _ }
+  claim never uses files except [
+    files.read,
+    Turn.wait_at,
+    io.make_folders,
+    Turn.save,
+    Turn.remove,
+    exec.start,
+  ]
 
   settings_file: Path = "{folder}/production.json"
   out: Path = "{folder}/out"
-  _turn = wait_for_turn(settings_file, out) catch e { return give_up("{e}") }
+  turn = wait_for_turn(settings_file, out) catch e { return give_up("{e}") }
 
   settings = io.read_text(settings_file) catch e { return give_up("{e}") }
   film = Production.parse(settings, folder) catch e {
@@ -125,7 +133,7 @@ fn merge(folder: Path, builder_program: Setting?, day: Date?, only_name: Text?) 
     }
   }
 
-  night = nightly.run(film, builder_program, out, wraps, day, only) catch e {
+  night = nightly.run(film, builder_program, turn, wraps, day, only) catch e {
     return give_up("tonight's report wasn't saved: {e}")
   }
 

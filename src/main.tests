@@ -478,13 +478,6 @@ fn files_in(folder: Path) -> List<(Text, Text)> {
   })
 }
 
-fn is_out_locked() -> Bool {
-  scenarios.main_host().run_function(() => {
-    _ = io.lock("film/out/", 0s) catch io.Error { reason: :busy, .. } { return true }
-    false
-  })
-}
-
 const last_operation = 200
 
 type Upheaval = moves_out | deletes_out | copies_film
@@ -501,7 +494,8 @@ fn Upheaval.happen(self) {
 }
 
 // The older run keeps Main's sheet and notes Second's failure. The newer does the opposite, so each
-// of the older one's saves and removals would undo something. A run's age counts from its turn.
+// of the older one's saves and removals would undo something. A run that hasn't read anything yet
+// isn't older, and may still take its turn afterward.
 test "wherever an older run has got to when out/ is taken away, what a newer one saves stands" {
   set_time_limit(120s)
   upheaval = each(Upheaval.all)
@@ -512,15 +506,16 @@ test "wherever an older run has got to when out/ is taken away, what a newer one
     Exec.register("older", Script { code: 1 }, ["./film/second.csv"])
     Exec.register("newer", Script { code: 2 }, ["./film/main.csv"])
     Exec.register("newer", prints(early_call), ["./film/second.csv"])
+    earlier_reads = Fs.read.calls.size
     (_, newer) = sim.pause_at_file_operation(
       operation,
       1m,
       () => run_command("merge film --builder older --day 2027-01-08"),
       _ => {
-        had_turn = is_out_locked()
+        has_read_settings = Fs.read.calls.size > earlier_reads
         upheaval.happen()
         expect run_command("merge film --builder newer --day 2027-01-08").exit_code == 1
-        (had_turn, files_in("film/out"))
+        (has_read_settings, files_in("film/out"))
       },
     )
 

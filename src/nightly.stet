@@ -9,6 +9,7 @@ import ./names { Name }
 import ./production { Production }
 import ./rebuild { Failure, Rebuild }
 import ./report
+import ./turns { Turn }
 import ./wrap_rows { WrapRow }
 
 pub data Night { merged: Merged, one_day: Merged?, kept_every_sheet: Bool }
@@ -39,24 +40,26 @@ fn sheets_folder_in(out: Path) -> Path { "{out}/sheets" }
 
 fn report_file_in(out: Path) -> Path { "{out}/report.txt" }
 
-fn save_report(out: Path, text: Str) { io.save(report_file_in(out), text) }
+fn save_report(turn: Turn, text: Str) { turn.save(report_file_in(turn.out), text) }
 
 fn day_file_in(out: Path, date: Date) -> Path { "{out}/{date.text()}.txt" }
 
-fn save_day_report(out: Path, date: Date, text: Str) { io.save(day_file_in(out, date), text) }
+fn save_day_report(turn: Turn, date: Date, text: Str) {
+  turn.save(day_file_in(turn.out, date), text)
+}
 
 // From here until its new sheet is kept, the unit is stale to any run that skips it, however this
 // one ends. If sheets/ refuses the note, it goes beside the report, which may still be saved.
-fn note_start(unit: Name, out: Path) {
+fn note_start(unit: Name, turn: Turn) {
   claim if succeeds {
-    kept_sheets.note_start(unit, sheets_folder_in(out)) returned _
-      or kept_sheets.note_start(unit, out) returned _
-      or any kept_sheets.note_start(_, _) failed error { error.reason is :invalid }
+    kept_sheets.note_start(unit, sheets_folder_in(turn.out)) returned _
+      or kept_sheets.note_start(unit, turn.out) returned _
+      or any kept_sheets.note_start(_, _, _) failed error { error.reason is :invalid }
   }
 
-  kept_sheets.note_start(unit, sheets_folder_in(out)) catch e {
+  kept_sheets.note_start(unit, sheets_folder_in(turn.out), turn) catch e {
     // If the name is too long for a note, then none can be read either, which counts as a failure.
-    if e.reason is not :invalid { kept_sheets.note_start(unit, out) }
+    if e.reason is not :invalid { kept_sheets.note_start(unit, turn.out, turn) }
   }
 }
 
@@ -72,16 +75,16 @@ fn last_failure_of(unit: Name, out: Path) -> Text? {
 }
 
 // The unit stays stale if either of these fails, so tonight's run goes on.
-fn note_failure(unit: Name, failure: Failure, folder: Path) {
-  kept_sheets.note_failure(unit, failure.reason(), folder) catch e {
+fn note_failure(unit: Name, failure: Failure, turn: Turn) {
+  kept_sheets.note_failure(unit, failure.reason(), sheets_folder_in(turn.out), turn) catch e {
     logging.error("failure not noted", [("unit", "{unit.typed}"), ("reason", "{e}")])
   }
 }
 
-fn forget_failure(unit: Name, out: Path) {
+fn forget_failure(unit: Name, turn: Turn) {
   {
-    kept_sheets.forget_failure(unit, sheets_folder_in(out))
-    kept_sheets.forget_failure(unit, out)
+    kept_sheets.forget_failure(unit, sheets_folder_in(turn.out), turn)
+    kept_sheets.forget_failure(unit, turn.out, turn)
   } catch e {
     logging.error("old failure still noted", [("unit", "{unit.typed}"), ("reason", "{e}")])
   }
@@ -141,20 +144,20 @@ spec fn have_builders_exited(production: Production, only: Int?) -> Bool {
   }
 }
 
-// The caller holds the lock on `out`. `only` is the position of a unit to rebuild alone.
+// `only` is the position of a unit to rebuild alone.
 pub fn run(
   production: Production,
   builder: Setting?,
-  out: Path,
+  turn: Turn,
   wraps: [WrapRow],
   day: Date?,
   only: Int?,
 ) -> Night {
-  claim before kept_sheets.keep(_, _, _) { have_builders_exited(production, only) }
+  claim before kept_sheets.keep(_, _, _, _) { have_builders_exited(production, only) }
   claim before save_report(_, _) { have_builders_exited(production, only) }
 
-  claim never uses files except [files.read, io.make_folders, io.save, io.remove, exec.start]
-  claim never uses io.remove except [kept_sheets.forget_failure]
+  claim never uses files except [files.read, io.make_folders, Turn.save, Turn.remove, exec.start]
+  claim never uses Turn.remove except [kept_sheets.forget_failure]
   claim if succeeds { save_report returned _ }
   claim if succeeds {
     result.merged == merge.merge(result.merged.units, production.rules, wraps)
@@ -170,7 +173,7 @@ pub fn run(
 
   // What's saved is the report of that merge, and then of the day that was asked for. Nothing else
   // is saved but the kept sheets and their notes.
-  claim never uses io.save except [
+  claim never uses Turn.save except [
     save_report,
     save_day_report,
     kept_sheets.keep,
@@ -179,19 +182,25 @@ pub fn run(
   ]
   claim save_report.calls.size <= 1 and save_day_report.calls.size <= 1
   claim before save_day_report(_, date, _) { day == date and save_report returned _ }
-  claim before kept_sheets.keep(_, _, _) { save_report never called }
+  claim before kept_sheets.keep(_, _, _, _) { save_report never called }
   claim if succeeds {
     any Clock.now() returned now {
-      any io.save(path, text, _) returned _ {
-        path == report_file_in(out) and text == report.render(result.merged, production, now).bytes
+      any Turn.save(_, path, text) returned _ {
+        path == report_file_in(turn.out)
+          and text == report.render(result.merged, production, now).bytes
       }
     }
   }
 
   claim if succeeds {
     any Clock.now() returned now {
-      last io.save(path, text, _) returned _
-        and path == (if day is some(date) { day_file_in(out, date) } else { report_file_in(out) })
+      last Turn.save(_, path, text) returned _
+        and path
+          == (if day is some(date) {
+            day_file_in(turn.out, date)
+          } else {
+            report_file_in(turn.out)
+          })
         and text == report.render(result.asked_for(), production, now).bytes
     }
   }
@@ -211,7 +220,7 @@ pub fn run(
   }
 
   // Nothing is kept under a unit's name but the sheet that its own builder gave tonight.
-  claim before kept_sheets.keep(name, sheet, _) {
+  claim before kept_sheets.keep(name, sheet, _, _) {
     any rebuild.rebuild_all(_, _, _) returned rebuilds {
       any at, unit in production.units {
         unit.name == name and at < rebuilds.size and rebuilds[at].outcome == :built(sheet)
@@ -225,37 +234,37 @@ pub fn run(
   }
 
   claim if succeeds { result.kept_every_sheet == kept_sheets.keep never failed }
-  claim before kept_sheets.keep(_, _, folder) { folder == sheets_folder_in(out) }
+  claim before kept_sheets.keep(_, _, folder, _) { folder == sheets_folder_in(turn.out) }
   claim before kept_sheets.previous(_, folder, time_zone) {
-    folder == sheets_folder_in(out) and identical(time_zone, production.time_zone)
+    folder == sheets_folder_in(turn.out) and identical(time_zone, production.time_zone)
   }
 
   // No builder starts until its unit has a note, and only a new sheet clears that. The reason for
   // a failure is added before the report, if the disk lets it be.
   claim before rebuild.rebuild_all(_, _, _) {
     every at, unit in production.units {
-      if only is none or only == at { note_start(unit.name, out) returned _ }
+      if only is none or only == at { note_start(unit.name) returned _ }
     }
   }
 
   claim before save_report(_, _) {
     any rebuild.rebuild_all(_, _, _) returned rebuilds {
-      are_noted_if_failed(rebuilds, production, sheets_folder_in(out))
+      are_noted_if_failed(rebuilds, production, sheets_folder_in(turn.out))
     }
   }
 
-  claim before kept_sheets.forget_failure(name, _) { kept_sheets.keep(name) returned _ }
-  claim before last_failure_of(_, folder) { folder == out }
+  claim before kept_sheets.forget_failure(name, _, _) { kept_sheets.keep(name) returned _ }
+  claim before last_failure_of(_, folder) { folder == turn.out }
 
   // Nothing is saved or removed for a skipped unit.
-  claim before kept_sheets.keep(name, _, _) { is_wanted(name, production, only) }
-  claim before kept_sheets.note_start(name, _) { is_wanted(name, production, only) }
-  claim before kept_sheets.note_failure(name, _, _) { is_wanted(name, production, only) }
+  claim before kept_sheets.keep(name, _, _, _) { is_wanted(name, production, only) }
+  claim before kept_sheets.note_start(name, _, _) { is_wanted(name, production, only) }
+  claim before kept_sheets.note_failure(name, _, _, _) { is_wanted(name, production, only) }
 
-  sheets_folder = sheets_folder_in(out)
+  sheets_folder = sheets_folder_in(turn.out)
   io.make_folders(sheets_folder)
   for at, unit in production.units {
-    if not rebuild.is_skipped(at, only) { note_start(unit.name, out) }
+    if not rebuild.is_skipped(at, only) { note_start(unit.name, turn) }
   }
 
   rebuilds = rebuild.rebuild_all(production, builder, only)
@@ -268,19 +277,19 @@ pub fn run(
 
     name = production.units[at].name
     previous = kept_sheets.previous(name, sheets_folder, production.time_zone)
-    last_failure = if rebuilt.outcome is :skipped { last_failure_of(name, out) } else { none }
+    last_failure = if rebuilt.outcome is :skipped { last_failure_of(name, turn.out) } else { none }
 
     standing = Standing.choose(rebuilt.outcome, previous, last_failure)
     unit = UnitSheet { name: name.typed, standing }
     log_outcome(unit, rebuilt.errors)
 
-    if rebuilt.outcome is :failed(failure) { note_failure(name, failure, sheets_folder) }
+    if rebuilt.outcome is :failed(failure) { note_failure(name, failure, turn) }
 
     // Tonight's report doesn't need the kept copy, so it's written even if this fails.
     if unit.standing is :fresh(sheet) {
       {
-        kept_sheets.keep(name, sheet, sheets_folder)
-        forget_failure(name, out)  // Not sooner, or the stale sheet could pass as good.
+        kept_sheets.keep(name, sheet, sheets_folder, turn)
+        forget_failure(name, turn)  // Not sooner, or the stale sheet could pass as good.
       } catch e {
         logging.error("sheet not kept", [("unit", "{unit.name}"), ("reason", "{e}")])
         kept_every_sheet = false
@@ -292,10 +301,10 @@ pub fn run(
 
   merged = merge.merge(units, production.rules, wraps)
   now = Clock.now()
-  save_report(out, report.render(merged, production, now))
+  save_report(turn, report.render(merged, production, now))
 
   date = day else return Night { merged, one_day: none, kept_every_sheet }
   one_day = merged.on(date, production.time_zone)
-  save_day_report(out, date, report.render(one_day, production, now))
+  save_day_report(turn, date, report.render(one_day, production, now))
   Night { merged, one_day, kept_every_sheet }
 }

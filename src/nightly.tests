@@ -29,7 +29,7 @@ fn run_night(endings: [Ending], crew: Str, day: Date? = none) -> Night {
     Exec.register_once("builder", script, ["./film/{units[at]}.csv"])
   }
 
-  run(Production.parse(settings, "film"), "builder", "out", [], day, none)
+  run(Production.parse(settings, "film"), "builder", Turn.wait_at("out"), [], day, none)
 }
 
 // std/children hears this once for each child, whereas it may wait for the same one twice.
@@ -72,8 +72,10 @@ test "no builder is started if the disk refuses its unit's note" {
 test "a unit whose name is too long for a note is still rebuilt, but is stale when it's skipped" {
   film = Production.parse(settings.replace("Main", "M".repeat(250)), "film")
   Exec.register("builder", Script { steps: [:stdout("crew,location,call,wrap")] })
-  expect run(film, "builder", "out", [], none, none).merged.units[0].standing is :fresh(_)
-  expect run(film, "builder", "out", [], none, 1).merged.units[0].standing is :stale(_, _)
+  expect run(film, "builder", Turn.wait_at("out"), [], none, none).merged.units[0].standing
+    is :fresh(_)
+  expect run(film, "builder", Turn.wait_at("out"), [], none, 1).merged.units[0].standing
+    is :stale(_, _)
 }
 
 test "a note that can't be saved or removed doesn't change the night" {
