@@ -298,6 +298,22 @@ test "nothing is built or saved unless --only names one unit" {
   })
 }
 
+test "nothing is built or saved if any option is given twice, even with the same value" {
+  (option, first, other) = each(
+    ("--day", "2027-01-08", "2027-01-07"),
+    ("--builder", "cat", "builder"),
+    ("--only", "Main", "Second"),
+  )
+  second = each(first, other)
+  command = "merge {option}{each(" ", "=")}{first} film {option}{each(" ", "=")}{second}"
+  with_film(() => {
+    night = run_command(command)
+    expect night.exit_code == 2 and night.stdout == ""
+    expect night.stderr.contains("{option} was given twice")
+    expect Exec.calls.is_empty() and read_file("film/out/report.txt") is none
+  })
+}
+
 test "a run for one unit waits its turn, and merges what the run before it kept" {
   with_film(() => {
     Exec.register("builder", Script { steps: [:stdout(main_sheet), :sleep(8s)] })
