@@ -65,7 +65,6 @@ None.
   stale when it's skipped, and the exit code doesn't change.
 - A run that stops just after saving a unit's note leaves it stale, though no builder had started.
   A unit whose name is too long for a note's file is always stale when it's skipped.
-- With `--only`, no option may be given twice, since a first unit would be skipped unnoticed.
 - A sheet that an earlier version kept with two headings for one column still serves as a stale one
   (rule 4). It's read as it was then, with `wrap_location` and not `Wrap Location`.
 - Turnarounds with enough rest are listed only for people who are on more than one unit. In a day's

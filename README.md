@@ -15,6 +15,9 @@ It runs on Linux.
     out/callmerge merge example --only Second         # rebuilds that unit alone
     out/callmerge build example/schedules/main.csv    # prints one unit's sheet
 
+An option that's given twice, even with the same value, gives exit code 2, and nothing is built or
+saved.
+
 `merge` prints a summary, and logs each unit's outcome to standard error. The example's report has:
 
     SHORT TURNAROUNDS

@@ -160,11 +160,8 @@ fn main() -> u8 {
     if options.command is :merge(_, _) { merge returned _ }
   }
 
-  // If a second --only replaced the first, that unit would be skipped unnoticed.
-  has_only = Env.args().any(arg => arg == "--only" or arg.starts_with("--only="))
-  options = cli.read<Options>("callmerge", reject_repeats: has_only) catch e {
-    return cli.report(e)
-  }
+  // If a second --day or --only replaced the first, that day or unit would be left out unnoticed.
+  options = cli.read<Options>("callmerge", reject_repeats: true) catch e { return cli.report(e) }
 
   match options.command {
     :merge(folder, given) => merge(folder.path(), given.builder?.setting(), given.day, given.only)
