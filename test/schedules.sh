@@ -56,3 +56,19 @@ expect_night '13,Studio,2027-01-07 08:00,2027-01-07 18:15,Zoë Ng; Ann Lee; Driv
 
 # A unit can have a day off.
 expect_night "$late,Ann Lee" '' 0 '2 of 2 units fresh; 0 turnarounds checked, 0 short, 0 undecided'
+
+# A schedule's path may have . parts and doubled slashes, but no .. part.
+expect_night "$late,Ann Lee" "$early,Ann Lee" 1 \
+  '2 of 2 units fresh; 1 turnaround checked, 1 short, 0 undecided'
+cp out expected
+mkdir film/days
+mv film/second.csv film/days
+sed -i 's|"main.csv"|"./main.csv"|; s|"second.csv"|"days/.//second.csv"|' film/production.json
+"$PROGRAM" merge film > out 2> err || [ $? = 1 ]
+diff expected out
+
+cp film/main.csv .
+sed -i 's|"./main.csv"|"./../main.csv"|' film/production.json
+"$PROGRAM" merge film > out 2> err || [ $? = 2 ]
+[ ! -s out ]
+expect_text err 'the schedule of Main has a .. part'
