@@ -44,3 +44,35 @@ test "a mistake in the settings is refused, and named" {
 
 expect refusal(`{"time_zone": "UTC", "minimum_rest_minutes": 0, "units": []}`)
   == "there are no units"
+
+table Part | typed: Str {
+  blank    | ""
+  here     | "."
+  above    | ".."
+  days     | "days"
+  dotted   | "..main.csv"
+}
+
+fn with_schedule(path: Str) -> Text { good.replace("main.csv", path) }
+
+test "a schedule's path is read by where it leads, or refused for a true reason" (
+  parts: List<Part>,
+) {
+  path = parts.map(part => part.typed).join("/")
+  names = parts.filter(part => part is :days | :dotted).map(part => part.typed)
+  var faults = List<Text>()
+  if path.starts_with("/") { faults.push("the schedule of Main begins with a slash") }
+  if parts.has(:above) { faults.push("the schedule of Main has a .. part") }
+  if parts.last() is not some(:days | :dotted) {
+    faults.push("the schedule of Main doesn't end with a file's name")
+  }
+
+  if faults.is_empty() {
+    schedule = Production.parse(with_schedule(path), "film").units[0].schedule
+    expect "{schedule}" == "film/{names.join("/")}"
+  } else {
+    expect faults.has(refusal(with_schedule(path)))
+  }
+}
+
+expect refusal(with_schedule(`a\u0000b`)) == "the schedule of Main has a NUL character"
