@@ -69,6 +69,8 @@ None.
   (rule 4). It's read as it was then, with `wrap_location` and not `Wrap Location`.
 - Turnarounds with enough rest are listed only for people who are on more than one unit. In a day's
   report too, that's on any dates.
+- A schedule's path that ends in `/` or `/.` is refused, since it can't be a file's. A builder is
+  given the path without its `.` parts and doubled slashes.
 - A unit's calls are listed in its builder's order.
 - A run reads the settings and wraps.csv when its turn comes, and its age counts from then. One that
   loses out/ exits with 2 even if no newer run has come.

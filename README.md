@@ -82,6 +82,8 @@ one name, such as a role, since the warning can't be turned off.
 **production.json** is like [the example's](example/production.json):
 - `time_zone`, which all times are in, and `minimum_rest_minutes`.
 - `units`, each with a `name`, a `schedule` inside the folder and `timeout_seconds` (60 by default).
+  A schedule's path may be like `./main.csv` or `days//main.csv`, but can't begin with a slash, have
+  a `..` part or be just the folder.
   A unit's name can't have a slash or a control character, since its sheet's file is named after it.
 - `travel`, each with `from`, `to` and `minutes`. It serves both ways unless the way back is listed.
 - `max_sheet_bytes` (64 MiB by default), at which a runaway builder is stopped.

@@ -50,6 +50,21 @@ fn read_name(text: Str, of: Str) -> Name {
   Name.parse(text) else fail BadSettings { reason: "a {of} has a blank name" }
 }
 
+fn bad_schedule(unit: Name, problem: Str) -> BadSettings {
+  BadSettings { reason: "the schedule of {unit.typed} {problem}" }
+}
+
+// A . part or a doubled slash makes no difference, so the builder is given the path without them.
+fn read_schedule(path: Str, unit: Name, folder: Path) -> Path {
+  parts = path.split('/').list()
+  if path.starts_with("/") { fail bad_schedule(unit, "begins with a slash") }
+  if parts.has("..") { fail bad_schedule(unit, "has a .. part") }
+  if parts.last() is some("" | ".") { fail bad_schedule(unit, "doesn't end with a file's name") }
+
+  names = parts.filter(part => part is not "" | ".")
+  folder.inside(names.join("/")) else fail bad_schedule(unit, "has a NUL character")
+}
+
 // Sheets are kept by name, so two units with one name would fall back on each other's.
 pub spec fn have_different_names(units: [Unit]) -> Bool {
   every at, unit in units {
@@ -74,8 +89,7 @@ fn read_units(listed: [UnitSettings], folder: Path) -> List<Unit> {
       fail BadSettings { reason: "a unit's name can't have a slash or a control character" }
     }
 
-    schedule = folder.inside(unit.schedule)
-      else fail BadSettings { reason: "the schedule of {name.typed} isn't inside the folder" }
+    schedule = read_schedule(unit.schedule, name, folder)
     units.push(Unit { name, schedule, timeout: unit.timeout_seconds })
   }
 

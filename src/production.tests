@@ -28,7 +28,7 @@ table Mistake | right: Str | wrong: Str  | reason: Str {
   same_unit   | "Second"   | " MAIN"     | "two units are called MAIN"
   blank_unit  | "Second"   | " "         | "a unit has a blank name"
   slash       | "Second"   | "../Second" | "can't have a slash"
-  outside     | "main.csv" | "../a.csv"  | "the schedule of Main isn't inside the folder"
+  outside     | "main.csv" | "../a.csv"  | "the schedule of Main has a .. part"
   same_route  | `"C"`      | `"b"`       | "the travel from A to b is listed twice"
   no_route    | `"C"`      | `"a"`       | "the travel from A to a goes nowhere"
   rest        | "660"      | "-1"        | "minimum_rest_minutes"
