@@ -60,9 +60,9 @@ None.
   even if its column isn't used. Blank headings may be repeated.
 - A stale sheet is the unit's last good one, however old, with its own dates. The report says when
   it was built. A unit with none that can be read is listed as NO SHEET.
-- A skipped unit's sheet counts as fresh however old it is, unless the unit has a note, even one that
-  can't be read. If a note can't be given its reason, or be removed, that's logged, the unit stays
-  stale when it's skipped, and the exit code doesn't change.
+- A skipped unit's sheet counts as fresh however old it is, unless the unit has a note, even one
+  that can't be read. If a note can't be given its reason, or be removed, that's logged, the unit
+  stays stale when it's skipped, and the exit code doesn't change.
 - A run that stops just after saving a unit's note leaves it stale, though no builder had started.
   A unit whose name is too long for a note's file is always stale when it's skipped.
 - A sheet that an earlier version kept with two headings for one column still serves as a stale one

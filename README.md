@@ -55,15 +55,15 @@ every unit. A skipped unit counts as fresh, puts no mark on a check, and has a t
 
 - A skipped unit with no kept sheet that can be read is NO SHEET.
 - **One whose last rebuild failed, was interrupted or wasn't kept stays stale,** with the same
-  warning and marks, until a new sheet is kept for it. That goes by a note, which is saved before its
-  builder starts. Trouble that an earlier version didn't note is missed.
+  warning and marks, until a new sheet is kept for it. That goes by a note, which is saved before
+  its builder starts. Trouble that an earlier version didn't note is missed.
 - If the disk refuses even the note, `merge` exits with 2 and builds nothing. That run leaves no
   trace of the unit, so it's skipped as if the run had never been tried.
 - A name that's no unit's gives exit code 2, and nothing is built or saved.
 
-**Two runs on one folder take turns.** If out/ is moved, deleted or replaced during a run, even along
-with the whole folder, a newer run doesn't wait. The older one then saves nothing more, and exits
-with 2. Two limits are left:
+**Two runs on one folder take turns.** If out/ is moved, deleted or replaced during a run, even
+along with the whole folder, a newer run doesn't wait. The older one then saves nothing more, and
+exits with 2. Two limits are left:
 - Runs on different machines may not take turns, since a lock on an NFS or SMB folder may be local.
 - Only out/ itself is watched. If a newer run's files are put by hand in the out/ or sheets/ that an
   older run is still using, it can replace them.
@@ -83,8 +83,8 @@ one name, such as a role, since the warning can't be turned off.
 - `time_zone`, which all times are in, and `minimum_rest_minutes`.
 - `units`, each with a `name`, a `schedule` inside the folder and `timeout_seconds` (60 by default).
   A schedule's path may be like `./main.csv` or `days//main.csv`, but can't begin with a slash, have
-  a `..` part or be just the folder.
-  A unit's name can't have a slash or a control character, since its sheet's file is named after it.
+  a `..` part or be just the folder. A unit's name can't have a slash or a control character, since
+  its sheet's file is named after it.
 - `travel`, each with `from`, `to` and `minutes`. It serves both ways unless the way back is listed.
 - `max_sheet_bytes` (64 MiB by default), at which a runaway builder is stopped.
 
@@ -125,22 +125,22 @@ break.
   saved. Each row needs a cell for every column, so keep the comma before a blank `crew`.
 - **With no `crew` column, a value in any other column** than those three gives exit code 2 as well,
   even under a blank heading, since it may be a name under `Crew Name`. The message gives the
-  heading. To keep notes there, add a `crew` column. A column whose cells are all blank does no harm.
+  heading. To keep notes there, add a `crew` column. A column whose cells are all blank does no
+  harm.
 
 **Headings** in schedules, sheets and wraps.csv match ignoring case, spaces, hyphens and
 underscores, so `Wrap Location` is `wrap_location`. Two headings for one of these columns make the
 file invalid. Any other column is ignored, except in a wraps.csv with no `crew` column.
 
 **out/** gets report.txt, any day's report, and each unit's last good sheet in sheets/. Beside a
-sheet, the note UNIT.failed means that a rebuild has begun since it was kept. It's empty, or says why
-that failed. If sheets/ can't take the note, it's in out/ itself.
+sheet, the note UNIT.failed means that a rebuild has begun since it was kept. It's empty, or says
+why that failed. If sheets/ can't take the note, it's in out/ itself.
 
 ## What's proved
 The proofs run from what std/children reports of each builder to the text that's handed over to be
-saved.
-They take the settings, each sheet's calls and the rows of wraps.csv as they were read, and names as
-they were matched. Each is about one run: that a later run finds what an earlier one saved in out/
-is only tested.
+saved. They take the settings, each sheet's calls and the rows of wraps.csv as they were read, and
+names as they were matched. Each is about one run: that a later run finds what an earlier one saved
+in out/ is only tested.
 
 **Real wraps**
 - A row is listed to check exactly when it was read as invalid, fits no call, or has an `actual`
@@ -236,9 +236,10 @@ and writing the calls as CSV is only tested.
   as far as saving them is only tested.
 
 ## What's only tested
-Three tests run the whole command for several nights, with builders that crash, hang and garble, with
-real wraps, `--day` and `--only`, and with runs that are interrupted or can't keep a sheet. They
-compare each saved report, the output and the exit code with a slow model's. These have only tests:
+Three tests run the whole command for several nights, with builders that crash, hang and garble,
+with real wraps, `--day` and `--only`, and with runs that are interrupted or can't keep a sheet.
+They compare each saved report, the output and the exit code with a slow model's. These have only
+tests:
 - The real children: the command that's run, and that they're stopped in time and leave nothing
   running.
 - That a good build always ends up as a fresh sheet. Only the last step, from a clean exit and valid
