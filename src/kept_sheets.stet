@@ -1,5 +1,4 @@
-// Each unit's last good sheet, which is kept for a night on which its rebuild fails or is skipped,
-// and a note of whether a rebuild has been started since.
+// Each unit's last good sheet, which is kept for a night on which its rebuild fails or is skipped.
 import io
 import json { Json }
 import unicode
@@ -14,44 +13,46 @@ KeptSheet is Json { is_saved = true }
 
 pub type Previous = found(Sheet) | never_built | unreadable(Text)
 
+pub fn folder_in(out: Path) -> Path { "{out}/sheets" }
+
 // Careful: a change in how names are matched renames these, and has to look for the old ones too.
-fn file_of(unit: Name, folder: Path) -> Path { "{folder}/{unit.key}.json" }
+fn file_of(unit: Name, out: Path) -> Path { "{folder_in(out)}/{unit.key}.json" }
 
 // A unit has one file, however its name is typed.
-claim every one: Name, other: Name, folder: Path {
-  if one.key == other.key { file_of(one, folder) == file_of(other, folder) }
+claim every one: Name, other: Name, out: Path {
+  if one.key == other.key { file_of(one, out) == file_of(other, out) }
 }
 
 // Where earlier versions kept the sheet. It's read only until the unit has one in `file_of`.
-fn former_file_of(unit: Name, folder: Path) -> Path {
-  "{folder}/{unicode.name_key(unit.typed)}.json"
+fn former_file_of(unit: Name, out: Path) -> Path {
+  "{folder_in(out)}/{unicode.name_key(unit.typed)}.json"
 }
 
-fn read_file(unit: Name, folder: Path) -> List<u8> {
-  io.read(file_of(unit, folder)) catch io.Error { reason: :missing, .. } {
-    io.read(former_file_of(unit, folder))
+fn read_file(unit: Name, out: Path) -> List<u8> {
+  io.read(file_of(unit, out)) catch io.Error { reason: :missing, .. } {
+    io.read(former_file_of(unit, out))
   }
 }
 
-pub fn keep(unit: Name, sheet: Sheet, folder: Path, turn: Turn) {
+pub fn keep(unit: Name, sheet: Sheet, turn: Turn) {
   claim if succeeds { Turn.save returned _ }
   claim before Turn.save(_, path, contents) {
-    path == file_of(unit, folder)
+    path == file_of(unit, turn.out)
       and json.spells(contents, KeptSheet { built_at: sheet.built_at, csv: sheet.csv })
   }
 
   kept = KeptSheet { built_at: sheet.built_at, csv: sheet.csv }
-  turn.save(file_of(unit, folder), json.encode(kept))
+  turn.save(file_of(unit, turn.out), json.encode(kept))
 }
 
-spec fn was_missing(file: Path) -> Bool {
+pub spec fn was_missing(file: Path) -> Bool {
   any io.read(path, _) failed error { path == file and error.reason is :missing }
 }
 
-pub fn previous(unit: Name, folder: Path, time_zone: Zone) -> Previous {
+pub fn previous(unit: Name, out: Path, time_zone: Zone) -> Previous {
   claim before io.read(path, _) {
-    path == file_of(unit, folder)
-      or (path == former_file_of(unit, folder) and was_missing(file_of(unit, folder)))
+    path == file_of(unit, out)
+      or (path == former_file_of(unit, out) and was_missing(file_of(unit, out)))
   }
 
   // A sheet is never made up, even for a file that's damaged.
@@ -65,7 +66,7 @@ pub fn previous(unit: Name, folder: Path, time_zone: Zone) -> Previous {
 
   claim io.read called
   claim if result is :never_built {
-    was_missing(file_of(unit, folder)) and was_missing(former_file_of(unit, folder))
+    was_missing(file_of(unit, out)) and was_missing(former_file_of(unit, out))
   }
 
   // If the file holds what `keep` saved, that's the sheet, with the time that it was first built.
@@ -78,7 +79,7 @@ pub fn previous(unit: Name, folder: Path, time_zone: Zone) -> Previous {
     }
   }
 
-  contents = read_file(unit, folder) catch e {
+  contents = read_file(unit, out) catch e {
     return if e.reason is :missing { :never_built } else { :unreadable("{e}") }
   }
 
@@ -90,42 +91,4 @@ pub fn previous(unit: Name, folder: Path, time_zone: Zone) -> Previous {
   }
 
   :found(sheet)
-}
-
-// It has a file of its own, so that a failure never touches the sheet, even one that can't be read.
-fn note_name(unit: Name) -> Text { "{unit.key}.failed" }
-
-fn note_of(unit: Name, folder: Path) -> Path { "{folder}/{note_name(unit)}" }
-
-pub fn note_failure(unit: Name, reason: Str, folder: Path, turn: Turn) {
-  claim if succeeds { Turn.save returned _ }
-  claim before Turn.save(_, path, _) { path == note_of(unit, folder) }
-
-  turn.save(note_of(unit, folder), reason)
-}
-
-// The note is empty, so that even a full disk has room for it.
-pub fn note_start(unit: Name, folder: Path, turn: Turn) {
-  claim if succeeds { Turn.save returned _ }
-  claim before Turn.save(_, path, _) { path == note_of(unit, folder) }
-
-  turn.save(note_of(unit, folder), "")
-}
-
-pub fn forget_failure(unit: Name, folder: Path, turn: Turn) {
-  claim before Turn.remove(_, place, name) { place == folder and name == note_name(unit) }
-
-  turn.remove(folder, note_name(unit))
-}
-
-// Returns why no sheet was kept from the unit's last rebuild, or none if one was.
-pub fn last_failure(unit: Name, folder: Path) -> Text? {
-  claim (result is none) == was_missing(note_of(unit, folder))
-
-  note = io.read(note_of(unit, folder)) catch e {
-    if e.reason is :missing { return none }
-    return "its last rebuild may have failed: {e}"
-  }
-
-  if note.is_empty() { "its last rebuild was cut short or wasn't kept" } else { note.utf8_lossy() }
 }

@@ -7,7 +7,8 @@ import ./kept_sheets
 import ./merge { Merged, Standing, UnitSheet }
 import ./names { Name }
 import ./production { Production }
-import ./rebuild { Failure, Rebuild }
+import ./rebuild { Rebuild }
+import ./rebuild_notes
 import ./report
 import ./turns { Turn }
 import ./wrap_rows { WrapRow }
@@ -36,8 +37,6 @@ fn log_outcome(unit: UnitSheet, errors: Str) {
   }
 }
 
-fn sheets_folder_in(out: Path) -> Path { "{out}/sheets" }
-
 fn report_file_in(out: Path) -> Path { "{out}/report.txt" }
 
 fn save_report(turn: Turn, text: Str) { turn.save(report_file_in(turn.out), text) }
@@ -46,48 +45,6 @@ fn day_file_in(out: Path, date: Date) -> Path { "{out}/{date.text()}.txt" }
 
 fn save_day_report(turn: Turn, date: Date, text: Str) {
   turn.save(day_file_in(turn.out, date), text)
-}
-
-// From here until its new sheet is kept, the unit is stale to any run that skips it, however this
-// one ends. If sheets/ refuses the note, it goes beside the report, which may still be saved.
-fn note_start(unit: Name, turn: Turn) {
-  claim if succeeds {
-    kept_sheets.note_start(unit, sheets_folder_in(turn.out)) returned _
-      or kept_sheets.note_start(unit, turn.out) returned _
-      or any kept_sheets.note_start(_, _, _) failed error { error.reason is :invalid }
-  }
-
-  kept_sheets.note_start(unit, sheets_folder_in(turn.out), turn) catch e {
-    // If the name is too long for a note, then none can be read either, which counts as a failure.
-    if e.reason is not :invalid { kept_sheets.note_start(unit, turn.out, turn) }
-  }
-}
-
-fn last_failure_of(unit: Name, out: Path) -> Text? {
-  claim if result is none {
-    kept_sheets.last_failure(unit, sheets_folder_in(out)) returned none
-      and kept_sheets.last_failure(unit, out) returned none
-  } else {
-    kept_sheets.last_failure(unit) returned some(_)
-  }
-
-  kept_sheets.last_failure(unit, sheets_folder_in(out)) else kept_sheets.last_failure(unit, out)
-}
-
-// The unit stays stale if either of these fails, so tonight's run goes on.
-fn note_failure(unit: Name, failure: Failure, turn: Turn) {
-  kept_sheets.note_failure(unit, failure.reason(), sheets_folder_in(turn.out), turn) catch e {
-    logging.error("failure not noted", [("unit", "{unit.typed}"), ("reason", "{e}")])
-  }
-}
-
-fn forget_failure(unit: Name, turn: Turn) {
-  {
-    kept_sheets.forget_failure(unit, sheets_folder_in(turn.out), turn)
-    kept_sheets.forget_failure(unit, turn.out, turn)
-  } catch e {
-    logging.error("old failure still noted", [("unit", "{unit.typed}"), ("reason", "{e}")])
-  }
 }
 
 // A unit is fresh exactly if its own rebuild gave a sheet, and then it has that sheet.
@@ -108,7 +65,7 @@ spec fn are_their_own(units: [UnitSheet], production: Production, rebuilds: [Reb
     unit.name == name.typed and any kept_sheets.previous(owner, _, _) returned previous {
       owner == name
         and if rebuilds[at].outcome is :skipped {
-          any last_failure_of(noted, _) returned failure {
+          any rebuild_notes.find(noted, _) returned failure {
             noted == name and unit.standing == Standing.choose(:skipped, previous, failure)
           }
         } else {
@@ -126,11 +83,9 @@ spec fn are_kept_if_fresh(units: [UnitSheet], production: Production) -> Bool {
   }
 }
 
-spec fn are_noted_if_failed(rebuilds: [Rebuild], production: Production, folder: Path) -> Bool {
+spec fn are_noted_if_failed(rebuilds: [Rebuild], production: Production) -> Bool {
   rebuilds.size <= production.units.size and every at, rebuilt in rebuilds {
-    if rebuilt.outcome is :failed(_) {
-      kept_sheets.note_failure(unit: production.units[at].name, folder: folder) called
-    }
+    if rebuilt.outcome is :failed(_) { rebuild_notes.add_reason(production.units[at].name) called }
   }
 }
 
@@ -153,11 +108,11 @@ pub fn run(
   day: Date?,
   only: Int?,
 ) -> Night {
-  claim before kept_sheets.keep(_, _, _, _) { have_builders_exited(production, only) }
+  claim before kept_sheets.keep(_, _, _) { have_builders_exited(production, only) }
   claim before save_report(_, _) { have_builders_exited(production, only) }
 
   claim never uses files except [files.read, io.make_folders, Turn.save, Turn.remove, exec.start]
-  claim never uses Turn.remove except [kept_sheets.forget_failure]
+  claim never uses Turn.remove except [rebuild_notes.clear]
   claim if succeeds { save_report returned _ }
   claim if succeeds {
     result.merged == merge.merge(result.merged.units, production.rules, wraps)
@@ -177,12 +132,12 @@ pub fn run(
     save_report,
     save_day_report,
     kept_sheets.keep,
-    kept_sheets.note_start,
-    kept_sheets.note_failure,
+    rebuild_notes.begin,
+    rebuild_notes.add_reason,
   ]
   claim save_report.calls.size <= 1 and save_day_report.calls.size <= 1
   claim before save_day_report(_, date, _) { day == date and save_report returned _ }
-  claim before kept_sheets.keep(_, _, _, _) { save_report never called }
+  claim before kept_sheets.keep(_, _, _) { save_report never called }
   claim if succeeds {
     any Clock.now() returned now {
       any Turn.save(_, path, text) returned _ {
@@ -220,7 +175,7 @@ pub fn run(
   }
 
   // Nothing is kept under a unit's name but the sheet that its own builder gave tonight.
-  claim before kept_sheets.keep(name, sheet, _, _) {
+  claim before kept_sheets.keep(name, sheet, _) {
     any rebuild.rebuild_all(_, _, _) returned rebuilds {
       any at, unit in production.units {
         unit.name == name and at < rebuilds.size and rebuilds[at].outcome == :built(sheet)
@@ -234,37 +189,33 @@ pub fn run(
   }
 
   claim if succeeds { result.kept_every_sheet == kept_sheets.keep never failed }
-  claim before kept_sheets.keep(_, _, folder, _) { folder == sheets_folder_in(turn.out) }
-  claim before kept_sheets.previous(_, folder, time_zone) {
-    folder == sheets_folder_in(turn.out) and identical(time_zone, production.time_zone)
+  claim before kept_sheets.previous(_, out, time_zone) {
+    out == turn.out and identical(time_zone, production.time_zone)
   }
 
   // No builder starts until its unit has a note, and only a new sheet clears that. The reason for
   // a failure is added before the report, if the disk lets it be.
   claim before rebuild.rebuild_all(_, _, _) {
     every at, unit in production.units {
-      if only is none or only == at { note_start(unit.name) returned _ }
+      if only is none or only == at { rebuild_notes.begin(unit.name) returned _ }
     }
   }
 
   claim before save_report(_, _) {
-    any rebuild.rebuild_all(_, _, _) returned rebuilds {
-      are_noted_if_failed(rebuilds, production, sheets_folder_in(turn.out))
-    }
+    any rebuild.rebuild_all(_, _, _) returned rebuilds { are_noted_if_failed(rebuilds, production) }
   }
 
-  claim before kept_sheets.forget_failure(name, _, _) { kept_sheets.keep(name) returned _ }
-  claim before last_failure_of(_, folder) { folder == turn.out }
+  claim before rebuild_notes.clear(name, _) { kept_sheets.keep(name) returned _ }
+  claim before rebuild_notes.find(_, out) { out == turn.out }
 
   // Nothing is saved or removed for a skipped unit.
-  claim before kept_sheets.keep(name, _, _, _) { is_wanted(name, production, only) }
-  claim before kept_sheets.note_start(name, _, _) { is_wanted(name, production, only) }
-  claim before kept_sheets.note_failure(name, _, _, _) { is_wanted(name, production, only) }
+  claim before kept_sheets.keep(name, _, _) { is_wanted(name, production, only) }
+  claim before rebuild_notes.begin(name, _) { is_wanted(name, production, only) }
+  claim before rebuild_notes.add_reason(name, _, _) { is_wanted(name, production, only) }
 
-  sheets_folder = sheets_folder_in(turn.out)
-  io.make_folders(sheets_folder)
+  io.make_folders(kept_sheets.folder_in(turn.out))
   for at, unit in production.units {
-    if not rebuild.is_skipped(at, only) { note_start(unit.name, turn) }
+    if not rebuild.is_skipped(at, only) { rebuild_notes.begin(unit.name, turn) }
   }
 
   rebuilds = rebuild.rebuild_all(production, builder, only)
@@ -272,24 +223,30 @@ pub fn run(
   for at, rebuilt in rebuilds {
     invariant are_faithful(units, rebuilds[..at])
     invariant are_their_own(units, production, rebuilds)
-    invariant are_noted_if_failed(rebuilds[..at], production, sheets_folder)
+    invariant are_noted_if_failed(rebuilds[..at], production)
     invariant if kept_every_sheet { are_kept_if_fresh(units, production) }
 
     name = production.units[at].name
-    previous = kept_sheets.previous(name, sheets_folder, production.time_zone)
-    last_failure = if rebuilt.outcome is :skipped { last_failure_of(name, turn.out) } else { none }
+    previous = kept_sheets.previous(name, turn.out, production.time_zone)
+    last_failure = if rebuilt.outcome is :skipped {
+      rebuild_notes.find(name, turn.out)
+    } else {
+      none
+    }
 
     standing = Standing.choose(rebuilt.outcome, previous, last_failure)
     unit = UnitSheet { name: name.typed, standing }
     log_outcome(unit, rebuilt.errors)
 
-    if rebuilt.outcome is :failed(failure) { note_failure(name, failure, turn) }
+    if rebuilt.outcome is :failed(failure) {
+      rebuild_notes.add_reason(name, failure.reason(), turn)
+    }
 
     // Tonight's report doesn't need the kept copy, so it's written even if this fails.
     if unit.standing is :fresh(sheet) {
       {
-        kept_sheets.keep(name, sheet, sheets_folder, turn)
-        forget_failure(name, turn)  // Not sooner, or the stale sheet could pass as good.
+        kept_sheets.keep(name, sheet, turn)
+        rebuild_notes.clear(name, turn)  // Not sooner, or the stale sheet could pass as good.
       } catch e {
         logging.error("sheet not kept", [("unit", "{unit.name}"), ("reason", "{e}")])
         kept_every_sheet = false
