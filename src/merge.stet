@@ -5,53 +5,52 @@ import ./kept_sheets { Previous }
 import ./look_alikes
 import ./names { Name }
 import ./real_wraps { RealWraps, is_rewrapped }
-import ./rebuild { Failure, Outcome }
+import ./rebuild { Failure }
 import ./sheets { Call, Sheet }
 import ./turnarounds { Booking, RestRules, Turnaround }
 import ./wrap_rows { WrapRow }
 
+// `reason` is why the unit has no sheet that counts as fresh.
 pub type Standing =
   | fresh(Sheet)
   | skipped(Sheet)
-  | stale(Sheet, Failure)
-  | no_sheet(Failure, why_not_stale: Text)
+  | stale(Sheet, reason: Text)
+  | no_sheet(reason: Text, why_not_stale: Text)
 
-fn fall_back(failure: Failure, previous: Previous) -> Standing {
+fn fall_back(reason: Text, previous: Previous) -> Standing {
   match previous {
-    :found(sheet) => :stale(sheet, failure)
-    :never_built => :no_sheet(failure, "there's no earlier sheet")
-    :unreadable(why) => :no_sheet(failure, "the earlier sheet can't be read: {why}")
+    :found(sheet) => :stale(sheet, reason)
+    :never_built => :no_sheet(reason, "there's no earlier sheet")
+    :unreadable(why) => :no_sheet(reason, "the earlier sheet can't be read: {why}")
   }
 }
 
-// `last_failure` only matters for a unit that was skipped.
-pub fn Standing.choose(outcome: Outcome, previous: Previous, last_failure: Text?) -> Standing {
-  claim (result is :fresh(_)) == (outcome is :built(_))
-  claim if outcome is :built(sheet) { result == :fresh(sheet) }
-  claim if outcome is :failed(failure) and previous is :found(sheet) {
-    result == :stale(sheet, failure)
+pub fn Standing.after_failure(failure: Failure, previous: Previous) -> Standing {
+  claim if previous is :found(sheet) {
+    result == :stale(sheet, failure.reason())
+  } else {
+    result is :no_sheet(_, _)
   }
 
-  claim if result is :stale(sheet, _) { previous == :found(sheet) }
-  claim if outcome is :skipped and previous is :found(sheet) {
-    if last_failure is none { result == :skipped(sheet) } else { result is :stale(_, _) }
+  // A unit whose rebuild failed is always something to chase.
+  claim not result.counts_as_fresh()
+
+  fall_back(failure.reason(), previous)
+}
+
+// `note` is why no sheet was kept from the unit's last rebuild, if it has a note.
+pub fn Standing.when_skipped(previous: Previous, note: Text?) -> Standing {
+  claim if previous is :found(sheet) {
+    if note is none { result == :skipped(sheet) } else { result is :stale(it, _) and it == sheet }
+  } else {
+    result is :no_sheet(_, _)
   }
 
-  claim (result is :no_sheet(_, _)) == (outcome is not :built(_) and previous is not :found(_))
+  // Skipping a unit never hides that its latest rebuild failed, whenever that was.
+  claim if note is not none { not result.counts_as_fresh() }
 
-  // A unit whose latest rebuild failed is always something to chase, whenever that was.
-  claim if outcome is :failed(_) or (outcome is :skipped and last_failure is not none) {
-    not result.counts_as_fresh()
-  }
-
-  match outcome {
-    :built(sheet) => :fresh(sheet)
-    :failed(failure) => fall_back(failure, previous)
-    :skipped => {
-      :found(sheet) = previous else return fall_back(:skipped, previous)
-      if last_failure is some(why) { :stale(sheet, :skipped_after(why)) } else { :skipped(sheet) }
-    }
-  }
+  :found(sheet) = previous else return fall_back("it was skipped", previous)
+  if note is some(reason) { :stale(sheet, "{reason}, not rebuilt") } else { :skipped(sheet) }
 }
 
 pub fn Standing.counts_as_fresh(self) -> Bool { self is :fresh(_) | :skipped(_) }

@@ -3,11 +3,12 @@ import exec
 import io
 import logging
 import time { Date }
+import zone { Zone }
 import ./kept_sheets
 import ./merge { Merged, Standing, UnitSheet }
 import ./names { Name }
 import ./production { Production }
-import ./rebuild { Rebuild }
+import ./rebuild { Rebuild, is_wanted }
 import ./rebuild_notes
 import ./report
 import ./turns { Turn }
@@ -28,12 +29,12 @@ fn log_outcome(unit: UnitSheet, errors: Str) {
   match unit.standing {
     :fresh(sheet) => logging.info("sheet rebuilt", fields + [("calls", "{sheet.calls.size}")])
     :skipped(sheet) => logging.info("sheet not rebuilt", fields + [("built", "{sheet.built_at}")])
-    :stale(sheet, failure) => logging.warn(
+    :stale(sheet, reason) => logging.warn(
       "sheet left stale",
-      fields + [("reason", "{failure.reason()}"), ("built", "{sheet.built_at}")],
+      fields + [("reason", "{reason}"), ("built", "{sheet.built_at}")],
     )
-    :no_sheet(failure, why) =>
-      logging.error("no sheet", fields + [("reason", "{failure.reason()}"), ("fallback", "{why}")])
+    :no_sheet(reason, why) =>
+      logging.error("no sheet", fields + [("reason", "{reason}"), ("fallback", "{why}")])
   }
 }
 
@@ -48,9 +49,9 @@ fn save_day_report(turn: Turn, date: Date, text: Str) {
 }
 
 // A unit is fresh exactly if its own rebuild gave a sheet, and then it has that sheet.
-spec fn are_faithful(units: [UnitSheet], rebuilds: [Rebuild]) -> Bool {
+spec fn are_faithful(units: [UnitSheet], rebuilds: [Rebuild?]) -> Bool {
   units.size == rebuilds.size and every at, unit in units {
-    if rebuilds[at].outcome is :built(sheet) {
+    if rebuilds[at]?.outcome is some(:built(sheet)) {
       unit.standing == :fresh(sheet)
     } else {
       unit.standing is not :fresh(_)
@@ -58,20 +59,39 @@ spec fn are_faithful(units: [UnitSheet], rebuilds: [Rebuild]) -> Bool {
   }
 }
 
-// Each unit's standing comes from its own rebuild, and from what was kept under its own name.
-spec fn are_their_own(units: [UnitSheet], production: Production, rebuilds: [Rebuild]) -> Bool {
+// The standing comes from the unit's own rebuild, and from what was kept under its own name.
+spec fn is_own_standing(standing: Standing, unit: Name, rebuilt: Rebuild?) -> Bool {
+  match rebuilt?.outcome {
+    some(:built(sheet)) => standing == :fresh(sheet)
+    some(:failed(failure)) => any kept_sheets.previous(owner, _, _) returned previous {
+      owner == unit and standing == Standing.after_failure(failure, previous)
+    }
+    none => any kept_sheets.previous(owner, _, _) returned previous {
+      owner == unit and any rebuild_notes.find(noted, _) returned note {
+        noted == unit and standing == Standing.when_skipped(previous, note)
+      }
+    }
+  }
+}
+
+fn standing_of(unit: Name, rebuilt: Rebuild?, out: Path, time_zone: Zone) -> Standing {
+  claim is_own_standing(result, unit, rebuilt)
+
+  match rebuilt?.outcome {
+    some(:built(sheet)) => :fresh(sheet)
+    some(:failed(failure)) =>
+      Standing.after_failure(failure, kept_sheets.previous(unit, out, time_zone))
+    none => Standing.when_skipped(
+      kept_sheets.previous(unit, out, time_zone),
+      rebuild_notes.find(unit, out),
+    )
+  }
+}
+
+spec fn are_their_own(units: [UnitSheet], production: Production, rebuilds: [Rebuild?]) -> Bool {
   units.size <= min(production.units.size, rebuilds.size) and every at, unit in units {
     name = production.units[at].name
-    unit.name == name.typed and any kept_sheets.previous(owner, _, _) returned previous {
-      owner == name
-        and if rebuilds[at].outcome is :skipped {
-          any rebuild_notes.find(noted, _) returned failure {
-            noted == name and unit.standing == Standing.choose(:skipped, previous, failure)
-          }
-        } else {
-          unit.standing == Standing.choose(rebuilds[at].outcome, previous, none)
-        }
-    }
+    unit.name == name.typed and is_own_standing(unit.standing, name, rebuilds[at])
   }
 }
 
@@ -83,19 +103,21 @@ spec fn are_kept_if_fresh(units: [UnitSheet], production: Production) -> Bool {
   }
 }
 
-spec fn are_noted_if_failed(rebuilds: [Rebuild], production: Production) -> Bool {
+spec fn are_noted_if_failed(rebuilds: [Rebuild?], production: Production) -> Bool {
   rebuilds.size <= production.units.size and every at, rebuilt in rebuilds {
-    if rebuilt.outcome is :failed(_) { rebuild_notes.add_reason(production.units[at].name) called }
+    if rebuilt?.outcome is some(:failed(_)) {
+      rebuild_notes.add_reason(production.units[at].name) called
+    }
   }
 }
 
-spec fn is_wanted(name: Name, production: Production, only: Int?) -> Bool {
-  any at, unit in production.units { unit.name == name and (only is none or only == at) }
+spec fn names_wanted_unit(name: Name, production: Production, only: Int?) -> Bool {
+  any at, unit in production.units { unit.name == name and is_wanted(at, only) }
 }
 
 spec fn have_builders_exited(production: Production, only: Int?) -> Bool {
   rebuild.rebuild_all returned _ and every at in 0..production.units.size {
-    if only is none or only == at { rebuild.has_exited(at) }
+    if is_wanted(at, only) { rebuild.has_exited(at) }
   }
 }
 
@@ -178,7 +200,7 @@ pub fn run(
   claim before kept_sheets.keep(name, sheet, _) {
     any rebuild.rebuild_all(_, _, _) returned rebuilds {
       any at, unit in production.units {
-        unit.name == name and at < rebuilds.size and rebuilds[at].outcome == :built(sheet)
+        unit.name == name and at < rebuilds.size and rebuilds[at]?.outcome == some(:built(sheet))
       }
     }
   }
@@ -197,7 +219,7 @@ pub fn run(
   // a failure is added before the report, if the disk lets it be.
   claim before rebuild.rebuild_all(_, _, _) {
     every at, unit in production.units {
-      if only is none or only == at { rebuild_notes.begin(unit.name) returned _ }
+      if is_wanted(at, only) { rebuild_notes.begin(unit.name) returned _ }
     }
   }
 
@@ -209,9 +231,9 @@ pub fn run(
   claim before rebuild_notes.find(_, out) { out == turn.out }
 
   // Nothing is saved or removed for a skipped unit.
-  claim before kept_sheets.keep(name, _, _) { is_wanted(name, production, only) }
-  claim before rebuild_notes.begin(name, _) { is_wanted(name, production, only) }
-  claim before rebuild_notes.add_reason(name, _, _) { is_wanted(name, production, only) }
+  claim before kept_sheets.keep(name, _, _) { names_wanted_unit(name, production, only) }
+  claim before rebuild_notes.begin(name, _) { names_wanted_unit(name, production, only) }
+  claim before rebuild_notes.add_reason(name, _, _) { names_wanted_unit(name, production, only) }
 
   io.make_folders(kept_sheets.folder_in(turn.out))
   for at, unit in production.units {
@@ -227,18 +249,11 @@ pub fn run(
     invariant if kept_every_sheet { are_kept_if_fresh(units, production) }
 
     name = production.units[at].name
-    previous = kept_sheets.previous(name, turn.out, production.time_zone)
-    last_failure = if rebuilt.outcome is :skipped {
-      rebuild_notes.find(name, turn.out)
-    } else {
-      none
-    }
-
-    standing = Standing.choose(rebuilt.outcome, previous, last_failure)
+    standing = standing_of(name, rebuilt, turn.out, production.time_zone)
     unit = UnitSheet { name: name.typed, standing }
-    log_outcome(unit, rebuilt.errors)
+    log_outcome(unit, rebuilt?.errors else "")
 
-    if rebuilt.outcome is :failed(failure) {
+    if rebuilt?.outcome is some(:failed(failure)) {
       rebuild_notes.add_reason(name, failure.reason(), turn)
     }
 

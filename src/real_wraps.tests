@@ -23,8 +23,8 @@ fn outcome(lines: [Str]) -> (Text, List<Text>) {
 
   units = [
     UnitSheet { name: "Main", standing: :fresh(main) },
-    UnitSheet { name: "Second", standing: :stale(second, :timed_out) },
-    UnitSheet { name: "Splinter", standing: :no_sheet(:timed_out, "there's no earlier sheet") },
+    UnitSheet { name: "Second", standing: :stale(second, "it hung") },
+    UnitSheet { name: "Splinter", standing: :no_sheet("it hung", "there's no earlier sheet") },
   ]
 
   rows = wrap_rows.parse("unit,planned,actual,crew\n{dated(lines.join("\n"))}", film)

@@ -9,7 +9,7 @@ import ./sheets { Sheet }
 // How much of the end of a builder's standard error is kept for the log.
 const kept_error_bytes = 1000
 
-// Why a unit has no good sheet.
+// Why a rebuild gave no sheet.
 pub type Failure =
   | exited(Int)
   | killed(Int)
@@ -18,8 +18,6 @@ pub type Failure =
   | left_processes
   | not_run(Text)
   | bad_sheet(Text)
-  | skipped
-  | skipped_after(earlier_reason: Text)
 
 pub fn Failure.reason(self) -> Text {
   match self {
@@ -30,13 +28,11 @@ pub fn Failure.reason(self) -> Text {
     :left_processes => "the builder exited while a process that it started was still running"
     :not_run(why) => "the builder couldn't be run: {why}"
     :bad_sheet(why) => "the builder didn't print a valid sheet: {why}"
-    :skipped => "it was skipped"
-    :skipped_after(earlier_reason) => "{earlier_reason}, not rebuilt"
   }
 }
 
 // A failure has no place for the builder's output, so no part of that can be merged.
-pub type Outcome = built(Sheet) | failed(Failure) | skipped
+pub type Outcome = built(Sheet) | failed(Failure)
 
 // `errors` is the end of what the builder wrote to standard error.
 pub data Rebuild { outcome: Outcome, errors: Text }
@@ -129,6 +125,9 @@ spec fn are_recorded(runs: [Run]) -> Bool {
   }
 }
 
+// Which units the claims expect to be rebuilt. The code goes by `is_skipped`.
+pub spec fn is_wanted(unit: Int, only: Int?) -> Bool { only is none or only == unit }
+
 pub fn is_skipped(unit: Int, only: Int?) -> Bool { only is some(chosen) and chosen != unit }
 
 // A skipped unit's run is left empty.
@@ -180,8 +179,8 @@ fn run_builders(production: Production, builder: Setting?, only: Int?) -> List<R
 
 // Returns once every builder has exited, with a Rebuild for each unit, in the units' order. With no
 // `builder`, each child is this program's own build command. With `only`, which is a unit's
-// position, every other unit is skipped.
-pub fn rebuild_all(production: Production, builder: Setting?, only: Int?) -> List<Rebuild> {
+// position, every other unit is skipped, and has none.
+pub fn rebuild_all(production: Production, builder: Setting?, only: Int?) -> List<Rebuild?> {
   require if only is some(chosen) { 0 <= chosen < production.units.size }
 
   // With `only`, one builder is started, and it's that unit's.
@@ -208,31 +207,28 @@ pub fn rebuild_all(production: Production, builder: Setting?, only: Int?) -> Lis
   }
 
   claim every at in 0..production.units.size {
-    if only is none or only == at { has_exited(at) }
+    if is_wanted(at, only) { has_exited(at) }
   }
 
   // A unit's sheet is all that its own builder printed, and that builder exited cleanly.
   claim result.size == production.units.size
   claim every at, rebuilt in result {
-    if rebuilt.outcome is :built(sheet) {
+    if rebuilt is some(it) and it.outcome is :built(sheet) {
       has_exited_cleanly(at) and sheet.csv.bytes == printed_by(at)
     }
   }
 
-  claim every at, rebuilt in result {
-    (rebuilt.outcome is :skipped) == (only is not none and only != at)
-  }
+  claim every at, rebuilt in result { (rebuilt is not none) == is_wanted(at, only) }
 
   began = Clock.now()
   runs = run_builders(production, builder, only)
 
   // Nothing is parsed until all have exited, or one large sheet could use up another unit's time.
-  List.filled_by(runs.size, at => Rebuild {
-    outcome: if is_skipped(at, only) {
-      :skipped
-    } else {
-      runs[at].outcome(began, production.time_zone)
-    },
-    errors: runs[at].errors.utf8_lossy().trim(),
+  List.filled_by(runs.size, at => {
+    if is_skipped(at, only) { return none }
+    Rebuild {
+      outcome: runs[at].outcome(began, production.time_zone),
+      errors: runs[at].errors.utf8_lossy().trim(),
+    }
   })
 }

@@ -14,13 +14,13 @@ fn rebuild_with(main: Script, second: Script) -> List<Rebuild> {
   Exec.register("builder", main, ["./film/main.csv"])
   Exec.register("builder", second, ["./film/second.csv"])
   rebuild_all(Production.parse(settings, "film"), "builder", none)
+    .map(rebuilt => rebuilt else panic("no unit is skipped"))
 }
 
 fn Rebuild.summary(self) -> Text {
   match @outcome {
     :built(built) => built.csv
     :failed(failure) => failure.reason()
-    :skipped => "skipped"
   }
 }
 

@@ -56,8 +56,8 @@ fn status(unit: UnitSheet, time_zone: Zone) -> Text {
   match unit.standing {
     :fresh(sheet) => "fresh, built {clock(sheet.built_at, time_zone)}"
     :skipped(sheet) => "built {clock(sheet.built_at, time_zone)}, not rebuilt"
-    :stale(sheet, failure) => "STALE, from {clock(sheet.built_at, time_zone)}: {failure.reason()}"
-    :no_sheet(failure, why) => "NO SHEET: {failure.reason()}, and {why}"
+    :stale(sheet, reason) => "STALE, from {clock(sheet.built_at, time_zone)}: {reason}"
+    :no_sheet(reason, why) => "NO SHEET: {reason}, and {why}"
   }
 }
 

@@ -8,6 +8,8 @@ const settings = `
    "travel": [{"from": "Studio", "to": "Quarry", "minutes": 45}]}
   `
 
+const timed_out = "the builder timed out"
+
 fn film() -> Production { Production.parse(settings, "film") }
 fn tonight() -> Moment { Moment.from_seconds(1_799_355_600) }
 
@@ -38,8 +40,11 @@ test "a night with a bit of everything" {
   )
   report = report_of([
     UnitSheet { name: "Main", standing: :fresh(main) },
-    UnitSheet { name: "Second", standing: :stale(second, :timed_out) },
-    UnitSheet { name: "Splinter", standing: :no_sheet(:exited(1), "there's no earlier sheet") },
+    UnitSheet { name: "Second", standing: :stale(second, timed_out) },
+    UnitSheet {
+      name: "Splinter",
+      standing: :no_sheet("the builder exited with code 1", "there's no earlier sheet"),
+    },
     UnitSheet { name: "Aerial", standing: :fresh(sheet("")) },
   ])
   expect report == """
@@ -87,8 +92,11 @@ test "a night with a bit of everything" {
 test "a skipped unit's title says when its sheet was built, and that it wasn't rebuilt" {
   report = report_of([
     UnitSheet { name: "Main", standing: :skipped(sheet("", age: 2h)) },
-    UnitSheet { name: "Second", standing: :stale(sheet("", age: 24h), :skipped_after("it hung")) },
-    UnitSheet { name: "Splinter", standing: :no_sheet(:skipped, "there's no earlier sheet") },
+    UnitSheet { name: "Second", standing: :stale(sheet("", age: 24h), "it hung, not rebuilt") },
+    UnitSheet {
+      name: "Splinter",
+      standing: :no_sheet("it was skipped", "there's no earlier sheet"),
+    },
   ])
   expect report.lines().filter(line => line.starts_with("UNIT") or line.starts_with("CHASE")) == [
     "CHASE BEFORE PRINTING: Second is stale.",
@@ -134,7 +142,7 @@ test "each call is printed once under its own unit, even if it's repeated" (
   var units = List<UnitSheet>()
   for at, (crew, is_stale) in sheets_of {
     built = sheet(crew.map(who => "{who.name},Set,2027-01-08 07:00,2027-01-08 19:00,\n").join(""))
-    standing: merge.Standing = if is_stale { :stale(built, :timed_out) } else { :fresh(built) }
+    standing: merge.Standing = if is_stale { :stale(built, timed_out) } else { :fresh(built) }
     units.push(UnitSheet { name: "{at}", standing })
   }
 
@@ -186,7 +194,7 @@ test "a name that's spelled two ways stays two people, and the office is told" {
   second = sheet("Zoe Ng,Quarry,2027-01-08 06:00,2027-01-08 12:00,")
   report = report_of([
     UnitSheet { name: "Main", standing: :fresh(main) },
-    UnitSheet { name: "Second", standing: :stale(second, :timed_out) },
+    UnitSheet { name: "Second", standing: :stale(second, timed_out) },
   ])
   expect report.cut_text("\n\n").0 == """
     DAILY CALL REPORT, merged Thu 2027-01-07 21:00
@@ -225,7 +233,7 @@ test "names that look alike are each listed once, in the order and the way that 
   var units = List<UnitSheet>(), firsts = List<Spelling>()
   for at, (crew, is_stale) in sheets_of {
     built = sheet(crew.map(who => "{who.typed},Set,2027-01-08 07:00,2027-01-08 19:00,\n").join(""))
-    standing: merge.Standing = if is_stale { :stale(built, :timed_out) } else { :fresh(built) }
+    standing: merge.Standing = if is_stale { :stale(built, timed_out) } else { :fresh(built) }
     units.push(UnitSheet { name: "{at}", standing })
     for who in crew {
       if firsts.all(first => first.person != who.person) { firsts.push(who) }
@@ -264,7 +272,7 @@ test "real wraps are marked wherever they're shown, and rows to check come befor
     Main,2027-01-07 19:00,2027-01-07 22:00,Bo\u{1b}
     Aerial,2027-01-07 19:00,2027-01-07 22:00,
     """
-  expect report_of([UnitSheet { name: "Main", standing: :stale(main, :timed_out) }], wraps) == """
+  expect report_of([UnitSheet { name: "Main", standing: :stale(main, timed_out) }], wraps) == """
     DAILY CALL REPORT, merged Thu 2027-01-07 21:00
     0 of 1 unit fresh; 1 turnaround checked, 1 short, 0 undecided; 2 names to check; 2 wraps to check.
     The minimum rest is 11h00, after travel.
@@ -384,7 +392,7 @@ test "a day has the calls that start on it by the local clock, and the turnaroun
   units = [
     UnitSheet { name: "Main", standing: :fresh(main) },
     UnitSheet { name: "Second", standing: :fresh(second) },
-    UnitSheet { name: "Splinter", standing: :stale(splinter, :timed_out) },
+    UnitSheet { name: "Splinter", standing: :stale(splinter, timed_out) },
   ]
   date = time.Date.of(2027, 7, 8) else panic("that's a date")
   one_day = merge.merge(units, film().rules).on(date, film().time_zone)
