@@ -10,7 +10,7 @@ import ./names { Name }
 import ./production { Production }
 import ./rebuild { Rebuild, is_wanted }
 import ./rebuild_notes
-import ./report
+import ./report_files
 import ./turns { Turn }
 import ./wrap_rows { WrapRow }
 
@@ -36,16 +36,6 @@ fn log_outcome(unit: UnitSheet, errors: Str) {
     :no_sheet(reason, why) =>
       logging.error("no sheet", fields + [("reason", "{reason}"), ("fallback", "{why}")])
   }
-}
-
-fn report_file_in(out: Path) -> Path { "{out}/report.txt" }
-
-fn save_report(turn: Turn, text: Str) { turn.save(report_file_in(turn.out), text) }
-
-fn day_file_in(out: Path, date: Date) -> Path { "{out}/{date.text()}.txt" }
-
-fn save_day_report(turn: Turn, date: Date, text: Str) {
-  turn.save(day_file_in(turn.out, date), text)
 }
 
 // A unit is fresh exactly if its own rebuild gave a sheet, and then it has that sheet.
@@ -131,56 +121,33 @@ pub fn run(
   only: Int?,
 ) -> Night {
   claim before kept_sheets.keep(_, _, _) { have_builders_exited(production, only) }
-  claim before save_report(_, _) { have_builders_exited(production, only) }
+  claim before report_files.save(_, _, _, _) { have_builders_exited(production, only) }
 
   claim never uses files except [files.read, io.make_folders, Turn.save, Turn.remove, exec.start]
   claim never uses Turn.remove except [rebuild_notes.clear]
-  claim if succeeds { save_report returned _ }
   claim if succeeds {
     result.merged == merge.merge(result.merged.units, production.rules, wraps)
   }
 
+  // The reports are of that merge and that day, and are saved once, after the sheets.
+  claim report_files.save.calls.size <= 1
+  claim before kept_sheets.keep(_, _, _) { report_files.save never called }
   claim if succeeds {
-    if day is some(date) {
-      result.one_day == result.merged.on(date, production.time_zone)
-    } else {
-      result.one_day is none
+    any report_files.save(merged, date, film, _) returned one_day {
+      merged == result.merged
+        and date == day
+        and identical(film, production)
+        and one_day == result.one_day
     }
   }
 
-  // What's saved is the report of that merge, and then of the day that was asked for. Nothing else
-  // is saved but the kept sheets and their notes.
+  // Nothing else is saved but the kept sheets and their notes.
   claim never uses Turn.save except [
-    save_report,
-    save_day_report,
+    report_files.save,
     kept_sheets.keep,
     rebuild_notes.begin,
     rebuild_notes.add_reason,
   ]
-  claim save_report.calls.size <= 1 and save_day_report.calls.size <= 1
-  claim before save_day_report(_, date, _) { day == date and save_report returned _ }
-  claim before kept_sheets.keep(_, _, _) { save_report never called }
-  claim if succeeds {
-    any Clock.now() returned now {
-      any Turn.save(_, path, text) returned _ {
-        path == report_file_in(turn.out)
-          and text == report.render(result.merged, production, now).bytes
-      }
-    }
-  }
-
-  claim if succeeds {
-    any Clock.now() returned now {
-      last Turn.save(_, path, text) returned _
-        and path
-          == (if day is some(date) {
-            day_file_in(turn.out, date)
-          } else {
-            report_file_in(turn.out)
-          })
-        and text == report.render(result.asked_for(), production, now).bytes
-    }
-  }
 
   // The units are rebuilt once, and each is merged with its own sheet, tonight's or its previous.
   claim rebuild.rebuild_all.calls.size <= 1
@@ -223,7 +190,7 @@ pub fn run(
     }
   }
 
-  claim before save_report(_, _) {
+  claim before report_files.save(_, _, _, _) {
     any rebuild.rebuild_all(_, _, _) returned rebuilds { are_noted_if_failed(rebuilds, production) }
   }
 
@@ -272,11 +239,6 @@ pub fn run(
   }
 
   merged = merge.merge(units, production.rules, wraps)
-  now = Clock.now()
-  save_report(turn, report.render(merged, production, now))
-
-  date = day else return Night { merged, one_day: none, kept_every_sheet }
-  one_day = merged.on(date, production.time_zone)
-  save_day_report(turn, date, report.render(one_day, production, now))
+  one_day = report_files.save(merged, day, production, turn)
   Night { merged, one_day, kept_every_sheet }
 }
