@@ -1,4 +1,5 @@
 // Runs take turns at out/, or a slow one could replace newer sheets or settings with older ones.
+import file_changes { Writer }
 import file_details
 import io
 
@@ -25,14 +26,27 @@ fn Turn.confirm(self) {
 // The draft takes its name in the folder that it was made in, wherever that is by then. So once the
 // turn is confirmed with the draft open, no later move can send it to another run's folder.
 pub fn Turn.save(self, file: Path, contents: [u8]) {
-  claim before io.save_with(path, _, _) { path == file and Turn.confirm returned _ }
-  claim if succeeds { io.save_with returned _ }
+  // One draft is made, for this file, and it's given the contents and nothing else.
+  claim file_changes.save_by_writer.calls.size <= 1 and Writer.add.calls.size <= 1
+  claim before file_changes.save_by_writer(path, is_durable, _) { path == file and is_durable }
+  claim before Writer.add(_, added) { added == contents }
+  claim if succeeds {
+    file_changes.save_by_writer returned _ and Writer.add returned _
+  }
+
+  claim never uses files except [files.read, file_changes.save_by_writer, Writer.add]
+
+  // The turn is confirmed before the draft is made.
+  claim before file_changes.save_by_writer(_, _, _) { Turn.confirm returned _ }
 
   @confirm()
-  io.save_with(file, add => {
+
+  // io.save_with would do the same, but a claim can't see what's passed to its writer.
+  file_changes.save_by_writer(file, (edit writer) => {
+    // It's confirmed again before the draft takes its name.
     claim if succeeds { Turn.confirm returned _ }
 
-    add(contents)
+    writer.add(contents)
     @confirm()
   })
 }
