@@ -397,7 +397,7 @@ const unreadable_second = """
 test "a disk that fails to read a kept sheet costs a failed unit that night's sheet only" {
   with_film(() => {
     _ = run_night(prints(late_call))
-    faults = "error(child_end, 2), error(Fs.read, 3, failed(other))"
+    faults = "error(child_end, 2), error(Fs.read, 4, failed(other))"
     expect simulate(replay: faults, () => run_night(prints(early_call))).exit_code == 1
     expect saved_report().ends_with(unreadable_second)
 

@@ -29,14 +29,11 @@ spec fn is_own_standing(standing: Standing, unit: Name, rebuilt: Rebuild?) -> Bo
 fn standing_of(unit: Name, rebuilt: Rebuild?, out: Path, time_zone: Zone) -> Standing {
   claim is_own_standing(result, unit, rebuilt)
 
+  previous = kept_sheets.previous(unit, out, time_zone)
   match rebuilt?.outcome {
     some(:built(sheet)) => :fresh(sheet)
-    some(:failed(failure)) =>
-      Standing.after_failure(failure, kept_sheets.previous(unit, out, time_zone))
-    none => Standing.when_skipped(
-      kept_sheets.previous(unit, out, time_zone),
-      rebuild_notes.find(unit, out),
-    )
+    some(:failed(failure)) => Standing.after_failure(failure, previous)
+    none => Standing.when_skipped(previous, rebuild_notes.find(unit, out))
   }
 }
 
