@@ -153,7 +153,7 @@ fn build(schedule: Path) -> u8 {
   0
 }
 
-fn main() -> u8 {
+pub fn main() -> u8 {
   claim cli.read<Options> called
   claim every merge(_, _, _, _) returned code { result == code }
   claim after cli.read<Options>(_, _, _, _, _) returned options {

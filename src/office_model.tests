@@ -1,6 +1,6 @@
-// A slow model of several nights' merges, written from the spec, for main.tests. It shares no code
-// with the program, and checks what the proofs stop at: the CSV that's read and the text that's
-// saved.
+// A slow model of several nights' merges, written from the spec, for against_model.tests. It shares
+// no code with the program, and checks what the proofs stop at: the CSV that's read and the text
+// that's saved.
 
 pub const model_settings = `
   {"time_zone": "America/New_York", "minimum_rest_minutes": 600,

@@ -171,7 +171,7 @@ test "a name that was pasted or autocorrected on one sheet doesn't hide a short 
   expect report.contains("1 turnaround checked, 1 short")
 }
 
-test "nor does a name in Turkish capitals, or with another keyboard's apostrophe or spacing" {
+test "Turkish capitals, or another keyboard's apostrophe or spacing, don't hide a short night" {
   (one, other) = each(
     ("Ali Yılmaz", "ALI YILMAZ"),
     ("Elif Kaya", "ELİF KAYA"),
@@ -298,7 +298,7 @@ test "real wraps are marked wherever they're shown, and rows to check come befor
     """
 }
 
-table Night    | wrap: Str          | to: Str  | earliest: Str {
+table Earliest | wrap: Str          | to: Str  | call: Str {
   plain        | "2027-01-07 21:30" | "Quarry" | "2027-01-08 09:15"
   untimed      | "2027-01-07 21:30" | "Beach"  | "2027-01-08 08:30 plus travel"
   at_the_jump  | "2027-03-27 14:00" | "Studio" | "2027-03-28 02:00"
@@ -311,12 +311,12 @@ table Night    | wrap: Str          | to: Str  | earliest: Str {
 }
 
 test "a short turnaround gives the earliest call, whatever the clocks do" {
-  night = each(Night.all)
+  case = each(Earliest.all)
   report = main_report("""
-    Ann,Studio,1800-01-01 00:00,{night.wrap},
-    Ann,{night.to},{night.wrap},9999-12-31 23:59,
+    Ann,Studio,1800-01-01 00:00,{case.wrap},
+    Ann,{case.to},{case.wrap},9999-12-31 23:59,
     """)
-  expect report.contains("{night.wrap} Main  {night.earliest}  ")
+  expect report.contains("{case.wrap} Main  {case.call}  ")
 }
 
 // Each has a change of the clocks within a day of its date.
