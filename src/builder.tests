@@ -1,4 +1,5 @@
 import zone { Zone }
+import ./names { named }
 import ./rows { Unreadable }
 import ./sheets { Call, Sheet }
 import ./travel { Travel }
@@ -34,8 +35,6 @@ expect build_sheet("{header}14,3,Studio,2027-01-08 08:00,2027-01-08 09:00, ; ") 
   reason: "line 2: crew is blank",
 }
 
-fn name(text: Str) -> Name { Name.parse(text) else panic("a blank name") }
-
 fn calls_for(scenes: Str) -> List<Call> {
   Sheet.parse(build_sheet("{header}{scenes}"), Moment.epoch(), Zone.new_utc()).calls
 }
@@ -43,7 +42,7 @@ fn calls_for(scenes: Str) -> List<Call> {
 // The minimum rest is 11 hours, and the quarry is 45 minutes from the studio.
 fn short_turnarounds(calls: [Call]) -> List<Turnaround> {
   var travel = Travel.new()
-  expect travel.add(name("Studio"), name("Quarry"), 45)
+  expect travel.add(named("Studio"), named("Quarry"), 45)
   bookings = calls.map(call => Booking { unit: "Main", is_stale: false, position: 0, call })
   turnarounds.check(bookings, RestRules { minimum_rest: 660, travel })
     .filter(turnaround => turnaround.verdict == :short)
@@ -94,8 +93,8 @@ test "a sheet hides nothing in its schedule, and makes nothing up" (schedule: Li
       )
     }
 
-    starts = scenes.map(scene => (at_hour(scene.start), name(scene.place.name)))
-    ends = scenes.map(scene => (at_hour(scene.end()), name(scene.place.name)))
+    starts = scenes.map(scene => (at_hour(scene.start), named(scene.place.name)))
+    ends = scenes.map(scene => (at_hour(scene.end()), named(scene.place.name)))
     wraps = calls.map(call => (call.wrap, call.wrap_location))
     expect calls.all(call => starts.has((call.start, call.location)))
     expect wraps.all(wrap => ends.has(wrap))

@@ -1,3 +1,6 @@
+// Other modules' tests use this too.
+pub fn named(text: Str) -> Name { Name.parse(text) else panic("a blank name") }
+
 fn key(text: Str) -> Text? { Name.parse(text)?.key }
 
 fn chars_with(property: Str) -> List<Char> {
@@ -63,7 +66,7 @@ test "changing a letter, an accent, a mark or where a word ends makes another na
   expect key("Li Nan") != key("Lin An") and key("Stage 1 2") != key("Stage 12")
 }
 
-fn bare(text: Str) -> Text { bare_key(key(text) else panic("a blank name")) }
+fn bare(text: Str) -> Text { bare_key(named(text).key) }
 
 test "names look alike without spaces, punctuation, and accents on Latin or Greek letters" {
   (one, other) = each(

@@ -1,5 +1,6 @@
 import exec { FakeExec, FakeStreams, Script, Scripts }
 import system { FakeDisk }
+import ./names { named }
 
 with Exec, Scripts = FakeExec.new(),
   Net = FakeStreams.new(),
@@ -51,15 +52,11 @@ test "no report or sheet is written until every unit's builder has exited, howev
   expect before Exec.spawn { exits_so_far() == 0 }
 }
 
-fn note_on(unit: Str) -> Text? {
-  rebuild_notes.find(Name.parse(unit) else panic("a blank name"), "out")
-}
-
 test "a failure is noted until the unit has kept a new sheet" {
   _ = run_night([:crash, :hang, :crash], "Old")
   io.make_folders("out/sheets/splinter.json")
   _ = run_night([:quick, :hang, :quick], "New")
-  expect units.map(unit => note_on(unit) else "none")
+  expect units.map(unit => rebuild_notes.find(named(unit), "out") else "none")
     == ["none", "the builder timed out", "its last rebuild was cut short or wasn't kept"]
 }
 

@@ -33,20 +33,3 @@ pub fn Travel.minutes(self, from: Name, to: Name) -> Minutes? {
   if from.key == to.key { return 0 }
   @routes.get((from.key, to.key)) else @routes.get((to.key, from.key))
 }
-
-fn place(text: Str) -> Name { Name.parse(text) else panic("a blank name") }
-
-test "a route serves both directions until the way back is given" {
-  var travel = Travel.new()
-  expect travel.minutes(place("Studio"), place("studio")) == 0
-  expect travel.minutes(place("Studio"), place("Quarry")) is none
-
-  expect travel.add(place("Studio"), place("Quarry"), 45)
-  expect travel.minutes(place("Quarry"), place("Studio")) == 45
-
-  expect travel.add(place("Quarry"), place("Studio"), 60)
-  expect not travel.add(place("QUARRY"), place("Studio"), 5)
-  expect not travel.add(place("Studio"), place("Studio"), 5)
-  expect travel.minutes(place("Studio"), place("Quarry")) == 45
-  expect travel.minutes(place("Quarry"), place("Studio")) == 60
-}

@@ -1,14 +1,12 @@
-import ./names { Name }
+import ./names { named }
 
 type Person = ann | bo
 type Place = studio | quarry | beach
 
-fn name(text: Str) -> Name { Name.parse(text) else panic("a blank name") }
-
 // Ten hours of rest. The quarry is an hour from the studio, and nobody has timed the beach.
 fn ten_hours() -> RestRules {
   var travel = Travel.new()
-  expect travel.add(name("studio"), name("quarry"), 60)
+  expect travel.add(named("studio"), named("quarry"), 60)
   RestRules { minimum_rest: 600, travel }
 }
 
@@ -21,11 +19,11 @@ fn booked(
   is_stale: Bool = false,
 ) -> Booking {
   call = Call {
-    crew: name(who.name),
+    crew: named(who.name),
     start: Moment.epoch() + start,
-    location: name(place.name),
+    location: named(place.name),
     wrap: Moment.epoch() + wrap,
-    wrap_location: name(place.name),
+    wrap_location: named(place.name),
   }
 
   Booking { unit: place.name, is_stale, position: 0, call }
@@ -67,7 +65,7 @@ test "of two wraps at the same time, the worse one counts" {
 
 test "travel starts from where the person wrapped" {
   var day = booked(:quarry, 8h, 20h)
-  day.call.wrap_location = name("studio")
+  day.call.wrap_location = named("studio")
   expect rests([day, booked(:quarry, 30h, 40h)]) == [(9h, :short)]
 }
 
