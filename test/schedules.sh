@@ -1,28 +1,14 @@
 #!/bin/sh
 # Merges schedules as an office might type them, with the built-in builder as a real child.
 set -eu
+. "$(dirname "$0")/helpers.sh"
 
 # Merges the rows of Main's schedule and of Second's, and checks the exit code and the summary.
 expect_night() {
-  rm -rf film
-  mkdir film
-  cat > film/production.json <<'END'
-{"time_zone": "Europe/London", "minimum_rest_minutes": 660,
- "units": [{"name": "Main", "schedule": "main.csv"}, {"name": "Second", "schedule": "second.csv"}],
- "travel": [{"from": "Studio", "to": "Quarry", "minutes": 45}]}
-END
-  printf 'day,location,start,end,crew\n%b\n' "$1" > film/main.csv
-  printf 'day,location,start,end,crew\n%b\n' "$2" > film/second.csv
-  code=0
-  "$PROGRAM" merge film > out 2> err || code=$?
-  if [ "$code" != "$3" ] || [ "$(cat out)" != "$4" ]; then
-    echo "expected exit code $3 and '$4', but got $code and '$(cat out)': $(cat err)"
-    exit 1
-  fi
-}
-
-expect_text() {
-  grep -qF -- "$2" "$1" || { echo "expected '$2' in $1, but got: $(cat "$1")"; exit 1; }
+  new_film
+  printf '%s\n%b\n' "$scenes" "$1" > film/main.csv
+  printf '%s\n%b\n' "$scenes" "$2" > film/second.csv
+  expect_merge '' "$3" "$4"
 }
 
 late='13,Studio,2027-01-07 08:00,2027-01-07 23:00'
@@ -64,11 +50,10 @@ cp out expected
 mkdir film/days
 mv film/second.csv film/days
 sed -i 's|"main.csv"|"./main.csv"|; s|"second.csv"|"days/.//second.csv"|' film/production.json
-"$PROGRAM" merge film > out 2> err || [ $? = 1 ]
+expect_exit 1 "$PROGRAM" merge film
 diff expected out
 
 cp film/main.csv .
 sed -i 's|"./main.csv"|"./../main.csv"|' film/production.json
-"$PROGRAM" merge film > out 2> err || [ $? = 2 ]
-[ ! -s out ]
+expect_merge '' 2
 expect_text err 'the schedule of Main has a .. part'
