@@ -133,6 +133,35 @@ fn earliest_call(turnaround: Turnaround, production: Production) -> Text {
   if turnaround.travel is none { "{written} plus travel" } else { written }
 }
 
+// The columns of a table of turnarounds.
+table Column    | heading: Str {
+  crew          | "Crew"
+  last_wrap     | "Last wrap"
+  next_call     | "Next call"
+  earliest_call | "Earliest call"
+  travel        | "Travel"
+  rest          | "Rest"
+  notes         | "Notes"
+}
+
+fn columns_for(verdict: Verdict) -> List<Column> {
+  Column.all.filter(column => column != :earliest_call or verdict == :short)
+}
+
+fn Column.cell(self, turnaround: Turnaround, production: Production) -> Text {
+  last = turnaround.last
+  next = turnaround.next
+  match self {
+    :crew => next.call.crew.typed
+    :last_wrap => "{clock(last.call.wrap, production.time_zone)} {last.unit}{mark_on(last.call)}"
+    :next_call => "{clock(next.call.start, production.time_zone)} {next.unit}"
+    :earliest_call => earliest_call(turnaround, production)
+    :travel => turnaround.travel.map(minutes => hours(1m * Int(minutes))) else "?"
+    :rest => "{if turnaround.travel is none { "at most " } else { "" }}{hours(turnaround.rest)}"
+    :notes => notes_on(turnaround).join("; ")
+  }
+}
+
 fn turnaround_row(turnaround: Turnaround, production: Production) -> List<Text> {
   claim result.size == if turnaround.verdict == :short { 7 } else { 6 }
   claim if turnaround.verdict == :short { result[3] == earliest_call(turnaround, production) }
@@ -148,18 +177,7 @@ fn turnaround_row(turnaround: Turnaround, production: Production) -> List<Text> 
       travel == "?" and rest == "at most {hours(turnaround.rest)}"
     }
 
-  last = turnaround.last.call
-  next = turnaround.next.call
-  var row: List<Text> = [
-    next.crew.typed,
-    "{clock(last.wrap, production.time_zone)} {turnaround.last.unit}{mark_on(last)}",
-    "{clock(next.start, production.time_zone)} {turnaround.next.unit}",
-    turnaround.travel.map(minutes => hours(1m * Int(minutes))) else "?",
-    "{if turnaround.travel is none { "at most " } else { "" }}{hours(turnaround.rest)}",
-    notes_on(turnaround).join("; "),
-  ]
-  if turnaround.verdict == :short { row.insert(3, earliest_call(turnaround, production)) }
-  row
+  columns_for(turnaround.verdict).map(column => column.cell(turnaround, production))
 }
 
 fn turnaround_section(verdict: Verdict, listed: [Turnaround], production: Production) -> Section {
@@ -172,8 +190,7 @@ fn turnaround_section(verdict: Verdict, listed: [Turnaround], production: Produc
   rows = listed
     .sorted_by(turnaround => turnaround.next.call.start)
     .map(turnaround => turnaround_row(turnaround, production))
-  var header: List<Text> = ["Crew", "Last wrap", "Next call", "Travel", "Rest", "Notes"]
-  if verdict == :short { header.insert(3, "Earliest call") }
+  header: List<Text> = columns_for(verdict).map(column => "{column.heading}")
   title = match verdict {
     :short => "SHORT TURNAROUNDS"
     :unknown => "UNDECIDED TURNAROUNDS"
