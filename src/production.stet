@@ -30,7 +30,11 @@ pub data Production {
   max_sheet_bytes: Size,
 }
 
-// Returns the position of the unit whose name matches.
+pub fn Production.position_of(self, name: Name) -> Int? {
+  @units.find_where(unit => unit.name.key == name.key)
+}
+
+// Returns the position of the unit whose name matches what was typed.
 pub fn Production.find_unit(self, typed: Str) -> Int? {
   claim if result is some(at) {
     0 <= at < @units.size and Name.parse(typed)?.key == @units[at].name.key
@@ -40,8 +44,7 @@ pub fn Production.find_unit(self, typed: Str) -> Int? {
     every unit in @units { Name.parse(typed)?.key != unit.name.key }
   }
 
-  name = try Name.parse(typed)
-  @units.find_where(unit => unit.name.key == name.key)
+  @position_of(try Name.parse(typed))
 }
 
 pub data BadSettings { reason: Text }

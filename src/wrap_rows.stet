@@ -22,10 +22,10 @@ fn refuse_other_values(row: Row) {
 
 fn read_wrap(row: Row, production: Production) -> RealWrap {
   name = row.name("unit")
-  unit = production.units.first_where(unit => unit.name.key == name.key)
+  at = production.position_of(name)
     else fail Refusal { problem: "there's no unit called {name.typed}" }
   RealWrap {
-    unit: unit.name.typed,
+    unit: production.units[at].name.typed,
     planned: row.wrap_time("planned", production.time_zone),
     actual: row.wrap_time("actual", production.time_zone),
     crew: Name.parse(row.cell("crew")),
