@@ -32,8 +32,11 @@ pub fn first_call_from(due: Moment, time_zone: Zone) -> LocalTime? {
     instants(local, time_zone) is some((start, _)) and start >= due
   }
 
+  // A call is typed to the minute, so the search starts on one. `due` may lie between two, since
+  // some zones once had an offset with seconds in it, as London did until 1847.
   shown = time_zone.to_local(due)
-  var local = try shown.plus(0s - 1ms * (shown.time.ms_since_midnight() % 60_000))
+  past_the_minute = 1ms * (shown.time.ms_since_midnight() % 1m.ms())
+  var local = try shown.plus(0s - past_the_minute)
   while not (instants(local, time_zone) is some((start, _)) and start >= due) {
     local = try local.plus(1m)
   }
