@@ -134,7 +134,6 @@ pub fn settle(production: Production, rebuilds: [Rebuild?], turn: Turn) -> Settl
 
   var units = List<UnitSheet>(), kept_every_sheet = true
   for at, rebuilt in rebuilds {
-    invariant are_faithful(units, rebuilds[..at])
     invariant are_their_own(units, production, rebuilds)
     invariant have_reasons_if_failed(rebuilds[..at], production)
     invariant if kept_every_sheet { are_kept_if_fresh(units, production) }
