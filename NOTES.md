@@ -92,8 +92,8 @@
   it. If both do, the run exits with 2 and builds nothing. If a note can't be given its reason, or
   be removed, that's logged, and the exit code doesn't change.
 - A run reads the settings and wraps.csv when its turn comes, and its age counts from then. If out/
-  is then moved, deleted or replaced, even with the whole folder, a newer run doesn't wait. The older
-  saves nothing more and exits with 2, even if no newer one has come.
+  is then moved, deleted or replaced, even with the whole folder, a newer run doesn't wait. The
+  older saves nothing more and exits with 2, even if no newer one has come.
 - A day's report goes by the production's time zone, and its turnarounds run from wraps of any date.
   Stale or missing sheets, and names and wraps to check, count whatever their date. It's saved after
   the whole report, which has every day, and not at all if that fails.

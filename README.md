@@ -132,46 +132,50 @@ With `--day` or `--only`:
 
 With two runs at once, an older one can still replace a newer one's files in two cases:
 - Runs on different machines may not take turns, since a lock on an NFS or SMB folder may be local.
-- A newer run's files aren't protected if they're put by hand in the out/ that an older one is using.
+- A newer run's files aren't protected if they're put by hand in the out/ that an older one is
+  using.
 
 **These don't hide one:**
-- A sound builder fails if a helper outlives it by an instant, as one from Python's `multiprocessing`
-  or the shell's `>(tee …)` can.
-- A spreadsheet's blank row (`,,,,`) in a schedule makes its unit stale, and only the log says where.
+- A sound builder fails if a helper outlives it by an instant, as one from Python's
+  `multiprocessing` or the shell's `>(tee …)` can.
+- A spreadsheet's blank row (`,,,,`) in a schedule makes its unit stale, and only the log says
+  where.
 - If the summary can't be printed, the report is still saved, but an all-clear exits with 101.
 
 ## What's proved, and what's only tested
-The proofs are about one run. They start from what's reported of each builder, and from the settings,
-calls and real wraps as they were read, with names as they were matched. They end at the bytes that
-are given to the standard library to write, for each report and sheet. This much is proved:
+The proofs are about one run. They start from what's reported of each builder, and from the
+settings, calls and real wraps as they were read, with names as they were matched. They end at the
+bytes that are given to the standard library to write, for each report and sheet. This is proved:
 
 - **Turnarounds.** Each runs from the person's latest earlier wrap, with the listed travel, and is
   short exactly when the rest is below the minimum. Anyone with two different calls that overlap, or
   are closer than that, has a short one. It's marked if its call, or an earlier one of theirs, is
   on a stale sheet. The moment at which they're rested is exact.
-- **Rebuilds.** Every wanted builder is started before any is waited for, and no other is. A unit is
-  shown as freshly built only if its own builder exited with 0, and its sheet is then all that it
-  printed. No other sheet is kept under its name. A unit that failed gets its own kept sheet, as
-  stale.
+- **Rebuilds.** The builders of just the units that were asked for are started, all before any is
+  waited for. A unit is shown as freshly built only if its own builder exited with 0, and its sheet
+  is then all that it printed. No other sheet is kept under its name. A unit that failed gets
+  whatever sheet is read from its own file, as stale.
 - **Skipped units.** Nothing is saved for one, and it never counts as fresh if it has a note. A
   unit's note is saved before its builder starts, unless the disk calls its name invalid, and is
   removed only after a new sheet is kept.
-- **Wraps and names.** The right row gives each call's real wrap, and a row is listed exactly when it
-  can't be used. Any two names that look alike are listed.
+- **Wraps and names.** The right row gives each call's real wrap, and a row is listed exactly when
+  it can't be used. Any two crew names on the sheets that look alike are listed.
 - **The report.** Each call has one row, under its own unit, and every short or undecided turnaround
   has one too. A day's report has exactly the whole report's calls and turnarounds for that date.
 - **Saving.** A run locks out/ before it reads the settings, and checks its turn at every save and
   removal. It saves no report or sheet until every builder has been seen to exit. That none was
   missed is checked on every run.
 - **The exit code.** Once the reports are saved, the summary is printed and every fresh sheet is
-  kept, it's 0 exactly when there's nothing to chase.
+  kept, it's 0 or 1 exactly as the table above says.
 - **The built-in builder** never gives a call of more than 24 hours, as written.
 
-Everything else is only tested, partly by playing several nights against a slow model. That includes:
+Everything else is only tested, partly by playing several nights against a slow model. That
+includes:
 - Reading the command line and every file, and the rest of the built-in builder.
 - Matching names, the spelling that makes two look alike, and dates and changes of the clocks.
 - The report's layout and wording, the earliest call that it shows, the summary and the log.
-- Starting and stopping real builders, and that a good build ends as a fresh sheet in a saved report.
+- Starting and stopping real builders, and that a good build ends as a fresh sheet in a saved
+  report.
 - That the library writes those bytes, where the files go, and that a later run finds them.
 - That the lock is held to the end, and that the check of the turn notices when out/ is taken away.
 - Two runs at once, a kill, a power cut and a disk fault.
